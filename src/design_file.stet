@@ -1,0 +1,101 @@
+// Reads the text of a design file, which looks like this:
+//
+//   patch leaf green at 4 0
+//     .##
+//     ##.
+import unicode
+import ./design { Cell, Patch }
+
+pub table Problem | message: LogLine {
+  bad_heading     | "expected `patch NAME COLOR at X Y`"
+  bad_position    | "X and Y have to be whole numbers from -2147483648 to 2147483647"
+  unprintable     | "a name or a color can't have a control character in it"
+  bad_row         | "expected a `patch` line, or a row that has only # and . in it"
+  stray_row       | "this row has no `patch` line or other row just above it"
+  uneven_indent   | "this row isn't indented like the one above it (write . for an empty cell)"
+  no_cells        | "this patch has no # to sew"
+}
+
+pub data Mistake { line_number: Int, problem: Problem }
+
+// A patch whose rows are still being read.
+type Draft {
+  line_number: Int,
+  name: Text,
+  color: Text,
+  corner: Cell,
+  indent: Text? = none,
+  row_count: Int = 0,
+  cells: List<Cell> = [],
+}
+
+fn parse_coordinate(word: Str) -> i32? { i32.of(try word.to_int()) }
+
+fn Draft.from_heading(line_number: Int, words: [Str]) -> Draft {
+  ["patch", name, color, "at", x_word, y_word] = words else fail Problem.bad_heading
+  x = parse_coordinate(x_word) else fail Problem.bad_position
+  y = parse_coordinate(y_word) else fail Problem.bad_position
+  if [name, color].any(word => word.chars.any(char => char.is_unsafe_to_print())) {
+    fail Problem.unprintable
+  }
+
+  // "Red" and "red" are one thread. Telling them apart would cost the class a needless change.
+  Draft { line_number, name, color: unicode.lower(color), corner: Cell { x, y } }
+}
+
+fn Draft.add_row(edit self, indent: Str, row: Str) {
+  // Spaces that were meant as empty cells would silently shift the row.
+  if @indent is some(first) and first != indent { fail Problem.uneven_indent }
+  @indent = indent
+
+  for column, mark in row.bytes {
+    if mark == '#' {
+      @cells.push(Cell { x: @corner.x + column, y: @corner.y + @row_count })
+    }
+  }
+
+  @row_count += 1
+}
+
+fn Draft.finish(take self) -> Patch {
+  if @cells.is_empty() {
+    fail Mistake { line_number: @line_number, problem: :no_cells }
+  }
+
+  Patch { name: @name, color: @color, cells: @cells }
+}
+
+fn read_row(edit open: Draft?, line: Str) {
+  row = line.trim()
+  if not row.bytes.all(mark => mark is '#' | '.') { fail Problem.bad_row }
+  edit draft = open else fail Problem.stray_row
+  draft.add_row(line[..line.size - line.trim_start().size], row)
+}
+
+pub fn parse(text: Str) -> List<Patch> {
+  var patches = List<Patch>(), open: Draft? = none
+  for index, whole_line in text.trim_prefix("\u{feff}").lines() {
+    line_number = index + 1
+    (line, comment) = whole_line.cut_text("//")
+    if line.is_blank() and comment is not none { continue }
+
+    words = line.words().list()
+    is_heading = words.first() is some("patch")
+    if (is_heading or words.is_empty()) and open.take() is some(draft) {
+      patches.push(draft.finish())
+    }
+
+    {
+      if is_heading {
+        open = Draft.from_heading(line_number, words)
+      } else if not words.is_empty() {
+        read_row(edit open, line)
+      }
+    } catch problem {
+      fail Mistake { line_number, problem }
+    }
+  }
+
+  if open.take() is some(draft) { patches.push(draft.finish()) }
+  patches
+}

@@ -1,0 +1,52 @@
+import ./design { Cells }
+
+fn cells(pairs: [(Int, Int)]) -> Cells { pairs.map(((x, y)) => Cell { x, y }) }
+
+test "a patch's cells are read row by row, from its corner" {
+  expect parse("patch leaf green at 4 -1\n  .##\n  ...\n  #\npatch dot red at 0 0\n#") == [
+    Patch { name: "leaf", color: "green", cells: cells([(5, -1), (6, -1), (4, 1)]) },
+    Patch { name: "dot", color: "red", cells: cells([(0, 0)]) },
+  ]
+}
+
+test "comments, capitals in a color, and a file from Windows change nothing" {
+  expect parse(
+    "\u{feff}// Hi\r\n\r\npatch a ÉCRU at 0 0 // top\r\n #  // one\r\n// two\r\n #\r\n\r\n"
+  ) == parse("patch a écru at 0 0\n#\n#")
+}
+
+test "a patch may reach past the largest position" {
+  expect parse("patch a red at 2147483647 -2147483648\n.#")[0].cells
+    == cells([(2147483648, -2147483648)])
+}
+
+expect parse("") == []
+
+fn mistake_in(text: Str) -> (Int, Problem)? {
+  _ = parse(text) catch mistake { return (mistake.line_number, mistake.problem) }
+  none
+}
+
+test "each mistake is reported with its line" {
+  expect mistake_in("patch a red") == (1, :bad_heading)
+  expect mistake_in("patch a dark red at 0 0\n#") == (1, :bad_heading)
+  expect mistake_in("patch a red at 0.5 0\n#") == (1, :bad_position)
+  expect mistake_in("patch a red at 0 2147483648\n#") == (1, :bad_position)
+  expect mistake_in("patch a\x1b red at 0 0\n#") == (1, :unprintable)
+  expect mistake_in("patch a r\x07d at 0 0\n#") == (1, :unprintable)
+  expect mistake_in("patch a red at 0 0\n# #") == (2, :bad_row)
+  expect mistake_in("#") == (1, :stray_row)
+  expect mistake_in("patch a red at 0 0\n#\n\n#") == (4, :stray_row)
+  expect mistake_in("patch a red at 0 0\n #\n###") == (3, :uneven_indent)
+  expect mistake_in("\npatch a red at 0 0\n..\npatch b red at 0 0\n#") == (2, :no_cells)
+  expect mistake_in("patch a red at 0 0") == (1, :no_cells)
+}
+
+test "a damaged file is read or refused, and never crashes" (position: u8, damage: Text) {
+  text = "patch a red at 1 2 // c\n .#\n ##\n\npatch b blue at 0 0\n#\n"
+  at = Int(position) % text.size
+  damaged = text[..at] + damage + text[at + 1..]
+  if mistake_in(damaged) is some((line_number, _)) {
+    expect 1 <= line_number <= damaged.lines().size
+  }
+}

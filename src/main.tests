@@ -1,0 +1,37 @@
+// These tests run the real main on a simulated machine.
+import server/scenarios { CommandResult, run_command }
+
+const flags = """
+  patch left red at 0 0
+    ##
+  patch middle white at 1 0
+    ##
+  patch right red at 5 0
+    ##
+  """
+
+fn with_tool(scene: fn()) {
+  scenarios.run(main, autostart: false, files: [("flags.txt", flags)], scene)
+}
+
+test "a design is read from a file or from standard input" with scenarios {
+  with_tool(() => {
+    expect run_command("flags.txt") == CommandResult { stdout: "3 patches\n" }
+    expect run_command("-", input: flags) == run_command("flags.txt")
+  })
+}
+
+fn refusal(exit_code: u8, message: Str) -> CommandResult {
+  CommandResult { exit_code, stderr: "rethread: {message}\n" }
+}
+
+test "a design that can't be used is refused" with scenarios {
+  with_tool(() => {
+    expect run_command("x") == refusal(2, "\"x\": no such file or folder")
+    expect run_command("-", input: [0xff]) == refusal(1, "the design isn't UTF-8 text")
+    expect run_command("-", input: "// Soon\n") == refusal(1, "the design has no patches")
+    expect run_command("-", input: "\npatch a")
+      == refusal(1, "line 2: expected `patch NAME COLOR at X Y`")
+    expect run_command("").exit_code == 2
+  })
+}
