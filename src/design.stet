@@ -7,3 +7,9 @@ pub data Cell { x: Int, y: Int }
 pub type Cells = List<Cell> where it.size > 0
 
 pub data Patch { name: Text, color: Text, cells: Cells }
+
+// What's sewn with one threading of the needle. A patch is named by its index in the design.
+pub data Run { color: Text, patches: List<Size> }
+
+// The first threading isn't a change.
+pub fn thread_changes(runs: [Run]) -> Int { max(runs.size - 1, 0) }

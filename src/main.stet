@@ -4,6 +4,8 @@ import io
 import system
 import ./design { Patch }
 import ./design_file
+import ./old_module { OldModule }
+import ./report
 
 // Orders an embroidery design's patches so that the thread is changed less often.
 data Options {
@@ -33,7 +35,13 @@ fn read_design(file: cli.FileOrDash) -> List<Patch> {
 
 fn run(options: Options) {
   patches = read_design(options.design)
-  Console.print(patches.size.with_noun("patch", "patches"))
+  runs = OldModule.merge_neighbors(patches) catch e {
+    fail Failure { exit_code: 3, message: "the old Python module failed: {e.message}" }
+  }
+
+  io.write_stdout(report.instructions(patches, runs)) catch e {
+    fail Failure { exit_code: 2, message: "the output is incomplete: {e}" }
+  }
 }
 
 fn main() -> u8 {

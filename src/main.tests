@@ -10,13 +10,23 @@ const flags = """
     ##
   """
 
+const flags_report = """
+  1. Thread the needle with red, and sew:
+       left (patch 1), starting at 0 0
+  2. Change to white, and sew:
+       middle (patch 2), starting at 1 0
+  3. Change to red, and sew:
+       right (patch 3), starting at 5 0
+
+  """
+
 fn with_tool(scene: fn()) {
   scenarios.run(main, autostart: false, files: [("flags.txt", flags)], scene)
 }
 
 test "a design is read from a file or from standard input" with scenarios {
   with_tool(() => {
-    expect run_command("flags.txt") == CommandResult { stdout: "3 patches\n" }
+    expect run_command("flags.txt") == CommandResult { stdout: flags_report }
     expect run_command("-", input: flags) == run_command("flags.txt")
   })
 }

@@ -1,0 +1,1 @@
+# files: legacy/patch_order.py

@@ -1,0 +1,29 @@
+// These tests call the real Python, in its sandbox.
+import ./sketches { Sketch, rectangle, sketched }
+
+test "only neighbors of one color are joined" {
+  patches = ["red", "red", "blue", "red"].map(color => rectangle(color, 0, 0))
+  expect OldModule.merge_neighbors(patches) == [
+    Run { color: "red", patches: [0, 1] },
+    Run { color: "blue", patches: [2] },
+    Run { color: "red", patches: [3] },
+  ]
+}
+
+test "patches that only touch don't overlap" {
+  patches = [rectangle("red", 0, 0, 2), rectangle("red", 2, 0), rectangle("red", 1, 0, 2)]
+  expect OldModule.find_overlaps(patches) == [[], [], [0, 1]]
+}
+
+test "it finds just the patches that are directly beneath each one" (sketches: List<Sketch>) {
+  patches = sketched(sketches)
+  overlaps = OldModule.find_overlaps(patches)
+  expect overlaps.size == patches.size
+  for index, patch in patches {
+    beneath = patch.cells.filter_map(cell => {
+      patches[..index].find_last_where(earlier => earlier.cells.has(cell))
+    })
+
+    expect overlaps[index].map(each => Int(each)) == Set.of(beneath).keys().sorted()
+  }
+}
