@@ -13,3 +13,5 @@ pub data Run { color: Text, patches: List<Size> }
 
 // The first threading isn't a change.
 pub fn thread_changes(runs: [Run]) -> Int { max(runs.size - 1, 0) }
+
+pub fn sewing_order(runs: [Run]) -> List<Size> { runs.flat_map(run => run.patches) }

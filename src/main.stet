@@ -5,6 +5,7 @@ import system
 import ./design { Patch }
 import ./design_file
 import ./old_module { OldModule }
+import ./plan { Plan }
 import ./report
 
 // Orders an embroidery design's patches so that the thread is changed less often.
@@ -39,7 +40,11 @@ fn run(options: Options) {
     fail Failure { exit_code: 3, message: "the old Python module failed: {e.message}" }
   }
 
-  io.write_stdout(report.instructions(patches, runs)) catch e {
+  plan = Plan.checked(patches, runs, runs) catch rule {
+    fail Failure { exit_code: 3, message: "{rule.message}" }
+  }
+
+  io.write_stdout(report.instructions(plan)) catch e {
     fail Failure { exit_code: 2, message: "the output is incomplete: {e}" }
   }
 }

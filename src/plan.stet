@@ -1,0 +1,46 @@
+// A design with its old order and its new one. Python's answers and the search aren't proved, so
+// they're checked here, and the claims say that no Plan can skip the checks.
+import ./design { Patch, Run }
+import ./rules { is_old_order, keeps_overlaps, sews_each_once, uses_own_colors }
+
+pub type Plan {
+  pub readonly patches: List<Patch>,
+  pub readonly old_runs: List<Run>,
+  pub readonly new_runs: List<Run>,
+}
+  claim is_old_order(@patches, @old_runs)
+  claim sews_each_once(@patches, @new_runs.flat_map(run => run.patches))
+  claim uses_own_colors(@patches, @new_runs)
+  claim keeps_overlaps(@patches, @new_runs.flat_map(run => run.patches))
+  claim @new_runs.size <= @old_runs.size
+
+pub table BrokenRule | message: LogLine {
+  old_order          | "the old Python module didn't return the design's own order"
+  each_once          | "the new order doesn't sew every patch exactly once"
+  own_colors         | "the new order sews a patch in the wrong color"
+  overlaps           | "the new order swaps two patches that overlap"
+  no_more_changes    | "the new order needs more thread changes than the old one"
+}
+
+pub fn Plan.checked(patches: [Patch], old_runs: [Run], new_runs: [Run]) -> Plan {
+  claim if succeeds {
+    result.patches == patches and result.old_runs == old_runs and result.new_runs == new_runs
+  }
+
+  // Orders that follow the rules are never refused.
+  spec new_order = new_runs.flat_map(run => run.patches)
+  claim succeeds
+    == (is_old_order(patches, old_runs)
+      and sews_each_once(patches, new_order)
+      and uses_own_colors(patches, new_runs)
+      and keeps_overlaps(patches, new_order)
+      and new_runs.size <= old_runs.size)
+
+  order = design.sewing_order(new_runs)
+  if not rules.check_old_order(patches, old_runs) { fail BrokenRule.old_order }
+  if not rules.check_each_once(patches, order) { fail BrokenRule.each_once }
+  if not rules.check_own_colors(patches, new_runs) { fail BrokenRule.own_colors }
+  if not rules.check_overlaps(patches, order) { fail BrokenRule.overlaps }
+  if new_runs.size > old_runs.size { fail BrokenRule.no_more_changes }
+  Plan { patches: copy patches, old_runs: copy old_runs, new_runs: copy new_runs }
+}
