@@ -1,5 +1,6 @@
 // Small designs for tests. They have few colors and little room, so patches often overlap.
-import ./design { Cell, Patch }
+import random
+import ./design { Cell, Patch, Run }
 
 pub type Thread = red | green | blue | gold
 pub type Offset = Int where 0 <= it <= 4
@@ -16,3 +17,34 @@ pub fn sketched(sketches: [Sketch]) -> List<Patch> {
 }
 
 pub fn share_a_cell(a: Patch, b: Patch) -> Bool { a.cells.any(cell => b.cells.has(cell)) }
+
+// For each patch, every earlier one that it overlaps.
+pub fn all_overlaps(patches: [Patch]) -> List<List<Size>> {
+  List.filled_by(patches.size, upper => {
+    var lower = List<Size>()
+    for index in 0..upper {
+      if share_a_cell(patches[index], patches[upper]) { lower.push(index) }
+    }
+
+    lower
+  })
+}
+
+// A design that's larger than generated ones tend to be, and the same for the same seed.
+pub fn scattered(seed: u64, count: Size, colors: Int, room: Int) -> List<Patch> {
+  var rng = random.new(seed)
+  List.filled_by(count, _ => {
+    rectangle("color{rng.below(colors)}", rng.below(room), rng.below(room), 2, 2)
+  })
+}
+
+// The design's own order, as the old module is meant to give it.
+pub fn own_order(patches: [Patch]) -> List<Run> {
+  var runs = List<Run>()
+  for index, patch in patches {
+    if runs.last()?.color != patch.color { runs.push(Run { color: patch.color, patches: [] }) }
+    runs[runs.size - 1].patches.push(index)
+  }
+
+  runs
+}

@@ -1,0 +1,185 @@
+// Searches for the order with the fewest thread changes.
+//
+// Once a color is threaded, it never hurts to sew everything in that color that's free, including
+// what becomes free along the way. So the only choice is which color to thread next. The search
+// tries them all, one threading at a time. That can take exponential time, so when there are too
+// many partial orders it keeps the most promising ones, and no longer promises the fewest.
+import bitset { BitSet }
+import ./design { Patch, Run }
+
+// Roughly how many steps one pass may take. It's a count and not a time, so that a design gets the
+// same order on every machine.
+const default_effort = 200_000_000
+
+// What copying and ranking one partial order costs, in the same steps.
+const steps_per_choice = 100
+
+// Colors are numbered in order of their first use.
+type Puzzle {
+  // For each patch, the earlier patches that have to be sewn before it.
+  beneath: [List<Size>],
+  color_of: List<Size>,
+  patches_by_color: List<List<Size>>,
+
+  // For each patch, a lower bound on the runs of its color that it and the patches above it take.
+  runs_from: List<Int>,
+}
+
+// A partial order.
+type Progress {
+  threaded: List<Size>,
+  sewn: BitSet,
+
+  // A lower bound on the runs that are still to come. It's 0 only when everything is sewn.
+  runs_needed: Int,
+}
+
+fn Puzzle.new(patches: [Patch], beneath: [List<Size>]) -> Puzzle {
+  var numbers = Map<Text, Size>(), color_of = List<Size>(), patches_by_color = List<List<Size>>()
+  for index, patch in patches {
+    color = numbers.get_or_insert(patch.color, patches_by_color.size)
+    if color == patches_by_color.size { patches_by_color.push([]) }
+    color_of.push(color)
+    patches_by_color[color].push(index)
+  }
+
+  var runs_from = List.filled(patches.size, 1)
+  for color, members in patches_by_color {
+    if members.size == 1 { continue }
+    counts = runs_in_stacks(color, color_of, beneath)
+    for index in members { runs_from[index] = counts[index] }
+  }
+
+  Puzzle { beneath, color_of, patches_by_color, runs_from }
+}
+
+// For each patch, the most separate runs of `color` in any stack of patches that rises from it.
+fn runs_in_stacks(color: Size, color_of: [Size], beneath: [List<Size>]) -> List<Int> {
+  var counts = color_of.map(each => Int(each == color))
+  for upper in reverse 0..color_of.size {
+    for lower in beneath[upper] {
+      ends_a_run = color_of[lower] == color and color_of[upper] != color
+      counts[lower] = max(counts[lower], counts[upper] + Int(ends_a_run))
+    }
+  }
+
+  counts
+}
+
+fn Puzzle.is_free(self, index: Size, sewn: BitSet) -> Bool {
+  not sewn.has(index) and @beneath[index].all(lower => sewn.has(lower))
+}
+
+// Sews all that can be sewn in one color. A patch only waits for earlier ones, so one pass will do.
+fn Puzzle.sew(self, color: Size, edit sewn: BitSet, visit: fn(Size)) {
+  for index in @patches_by_color[color] {
+    if @is_free(index, sewn) {
+      sewn.add(index)
+      visit(index)
+    }
+  }
+}
+
+fn Puzzle.runs_needed(self, color: Size, sewn: BitSet) -> Int {
+  var most = 0
+  for index in @patches_by_color[color] {
+    if not sewn.has(index) { most = max(most, @runs_from[index]) }
+  }
+
+  most
+}
+
+fn Puzzle.start(self) -> Progress {
+  var runs_needed = 0
+  for color in 0..@patches_by_color.size { runs_needed += @runs_needed(color, BitSet.new()) }
+  Progress { threaded: [], sewn: BitSet.new(), runs_needed }
+}
+
+// Returns what each color that's worth threading next would lead to.
+fn Puzzle.choices(self, progress: Progress) -> List<Progress> {
+  var choices = List<Progress>()
+  for color, members in @patches_by_color {
+    if not members.any(index => @is_free(index, progress.sewn)) { continue }
+
+    var sewn = copy progress.sewn
+    @sew(color, edit sewn, _ => {})
+    still_needed = @runs_needed(color, sewn)
+    runs_needed = progress.runs_needed - @runs_needed(color, progress.sewn) + still_needed
+    choice = Progress { threaded: progress.threaded + [color], sewn, runs_needed }
+
+    // This color has to be threaded at some point, and now it can be finished in one run.
+    if still_needed == 0 { return [choice] }
+    choices.push(choice)
+  }
+
+  choices
+}
+
+// `is_complete` means that nothing was left out for lack of room.
+type Pass { threaded: List<Size>?, is_complete: Bool }
+
+// Looks for fewer than `to_beat` runs, keeping `width` partial orders of each length.
+fn Puzzle.search(self, width: Size, to_beat: Size) -> Pass {
+  var kept: List<Progress> = [@start()], is_complete = true
+  while not kept.is_empty() {
+    var next = List<Progress>(), seen = Set<List<u64>>()
+    for progress in kept {
+      for choice in @choices(progress) {
+        if choice.threaded.size + choice.runs_needed >= to_beat { continue }
+        if choice.runs_needed == 0 { return Pass { threaded: choice.threaded, is_complete } }
+        if seen.add(copy choice.sewn.key()) { next.push(choice) }
+      }
+    }
+
+    if next.size > width {
+      is_complete = false
+      next.sort_by(progress => (progress.runs_needed, -progress.sewn.count()))
+      next.truncate(width)
+    }
+
+    kept = next
+  }
+
+  Pass { threaded: none, is_complete }
+}
+
+// Threads these colors in turn, skipping any that has nothing to sew.
+fn Puzzle.follow(self, patches: [Patch], threaded: [Size]) -> List<Run> {
+  var runs = List<Run>(), sewn = BitSet.new()
+  for color in threaded {
+    var members = List<Size>()
+    @sew(color, edit sewn, index => members.push(index))
+    if members.first() is some(first) {
+      runs.push(Run { color: patches[first].color, patches: members })
+    }
+  }
+
+  runs
+}
+
+// `is_fewest` means that the search ruled out every order with fewer runs.
+pub data Found { runs: List<Run>, is_fewest: Bool }
+
+// `beneath` lists, for each patch, the earlier patches that have to be sewn before it.
+pub fn fewest_changes(
+  patches: [Patch],
+  beneath: [List<Size>],
+  effort: Size = default_effort,
+) -> Found {
+  puzzle = Puzzle.new(patches, beneath)
+  steps_per_progress = patches.size
+    + beneath.sum(lower => lower.size)
+    + steps_per_choice * puzzle.patches_by_color.size
+
+  // Starting from the design's own order of colors means that the result is never worse than that.
+  var runs = puzzle.follow(patches, puzzle.color_of), width = 1
+  loop {
+    pass = puzzle.search(width, runs.size)
+    if pass.threaded is some(threaded) { runs = puzzle.follow(patches, threaded) }
+
+    width *= 4
+    if pass.is_complete or width * runs.size * steps_per_progress > effort {
+      return Found { runs, is_fewest: pass.is_complete }
+    }
+  }
+}
