@@ -1,11 +1,12 @@
 // rethread DESIGN
 import cli
+import glue
 import io
 import system
 import ./design { Patch }
 import ./design_file
-import ./old_module { OldModule }
-import ./plan { Plan }
+import ./plan
+import ./planner
 import ./report
 
 // Orders an embroidery design's patches so that the thread is changed less often.
@@ -36,15 +37,17 @@ fn read_design(file: cli.FileOrDash) -> List<Patch> {
 
 fn run(options: Options) {
   patches = read_design(options.design)
-  runs = OldModule.merge_neighbors(patches) catch e {
-    fail Failure { exit_code: 3, message: "the old Python module failed: {e.message}" }
+  outcome = planner.reorder(patches) catch e {
+    message: Text = match e {
+      glue.LibraryError(error) => "the old Python module failed: {error.message}"
+      planner.ImpossibleOverlaps(_) => "the old Python module's overlaps don't fit the design"
+      plan.BrokenRule(rule) => "{rule.message}"
+    }
+
+    fail Failure { exit_code: 3, message }
   }
 
-  plan = Plan.checked(patches, runs, runs) catch rule {
-    fail Failure { exit_code: 3, message: "{rule.message}" }
-  }
-
-  io.write_stdout(report.instructions(plan)) catch e {
+  io.write_stdout(report.write(outcome)) catch e {
     fail Failure { exit_code: 2, message: "the output is incomplete: {e}" }
   }
 }

@@ -1,5 +1,6 @@
 // These tests run the real main on a simulated machine.
 import server/scenarios { CommandResult, run_command }
+import ./old_module { OldModule }
 
 const flags = """
   patch left red at 0 0
@@ -13,10 +14,14 @@ const flags = """
 const flags_report = """
   1. Thread the needle with red, and sew:
        left (patch 1), starting at 0 0
+       right (patch 3), starting at 5 0
   2. Change to white, and sew:
        middle (patch 2), starting at 1 0
-  3. Change to red, and sew:
-       right (patch 3), starting at 5 0
+
+                  Old order  New order
+  Thread changes          2          1
+
+  The new order saves 1 thread change. No order needs fewer.
 
   """
 
@@ -43,5 +48,14 @@ test "a design that can't be used is refused" with scenarios {
     expect run_command("-", input: "\npatch a")
       == refusal(1, "line 2: expected `patch NAME COLOR at X Y`")
     expect run_command("").exit_code == 2
+  })
+}
+
+test "nothing is printed if Python's answer would spoil the picture" with scenarios {
+  with_tool(() => {
+    OldModule.find_overlaps.answer_next([[], [], []])
+    sandwich = "patch a red at 0 0\n#\npatch b blue at 0 0\n#\npatch c red at 0 0\n#"
+    expect run_command("-", input: sandwich)
+      == refusal(3, "the new order swaps two patches that overlap")
   })
 }

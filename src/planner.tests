@@ -1,0 +1,26 @@
+import ./sketches { Sketch, own_order, rectangle, sketched }
+
+test "every design gets a plan from the real Python's answers" (sketches: List<Sketch>) {
+  patches = sketched(sketches)
+  expect reorder(patches).plan.old_runs == own_order(patches)
+}
+
+fn sandwich() -> List<Patch> { ["red", "blue", "red"].map(color => rectangle(color, 0, 0)) }
+
+test "an overlap that Python misses can't spoil the picture" {
+  OldModule.find_overlaps.answer_next([[], [0], []])
+  expect reorder(sandwich()) fails plan.BrokenRule.overlaps
+}
+
+test "overlaps that make no sense are refused" {
+  nonsense: List<List<List<Size>>> = [[[], [0]], [[], [1], [1]], [[2], [0], [1]]]
+  for answer in nonsense {
+    OldModule.find_overlaps.answer_next(answer)
+    expect reorder(sandwich()) fails ImpossibleOverlaps {}
+  }
+}
+
+test "a wrong old order is refused" {
+  OldModule.merge_neighbors.answer_next([])
+  expect reorder(sandwich()) fails plan.BrokenRule.old_order
+}
