@@ -18,8 +18,10 @@ const flags_report = """
   2. Change to white, and sew:
        middle (patch 2), starting at 1 0
 
-                  Old order  New order
-  Thread changes          2          1
+                         Old order  New order
+  Thread changes                 2          1
+  Jumps                          0          1
+  Jump length, in cells        0.0        4.0
 
   The new order saves 1 thread change. No order needs fewer.
 

@@ -1,5 +1,6 @@
-// Takes a design through the old module, the search and the checks.
+// Takes a design through the old module, the search, the shorter jumps and the checks.
 import ./design { Patch }
+import ./jumps
 import ./old_module { OldModule }
 import ./plan { Plan }
 import ./search
@@ -25,5 +26,6 @@ pub fn reorder(patches: [Patch]) -> Outcome {
   old_runs = OldModule.merge_neighbors(patches)
   beneath = find_overlaps(patches)
   found = search.fewest_changes(patches, beneath)
-  Outcome { plan: Plan.checked(patches, old_runs, found.runs), is_fewest: found.is_fewest }
+  new_runs = found.runs.map(run => jumps.shorten(patches, beneath, run))
+  Outcome { plan: Plan.checked(patches, old_runs, new_runs), is_fewest: found.is_fewest }
 }

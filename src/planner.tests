@@ -24,3 +24,15 @@ test "a wrong old order is refused" {
   OldModule.merge_neighbors.answer_next([])
   expect reorder(sandwich()) fails plan.BrokenRule.old_order
 }
+
+test "the jumps are shortened once the colors are in order" {
+  // With single cells, it would be just as short to go from right to left.
+  patches = [
+    rectangle("red", 0, 0, 2),
+    rectangle("red", 9, 0, 2),
+    rectangle("blue", 0, 0),
+    rectangle("red", 4, 0, 2),
+  ]
+
+  expect reorder(patches).plan.new_runs.map(run => run.patches) == [[0, 3, 1], [2]]
+}

@@ -1,6 +1,7 @@
 // Writes what the class reads.
 import unicode
 import ./design { thread_changes }
+import ./jumps
 import ./plan { Plan }
 import ./planner { Outcome }
 
@@ -20,13 +21,16 @@ fn instructions(plan: Plan) -> Text {
 }
 
 fn comparison(plan: Plan) -> Text {
-  unicode.format_table(
-    [
-      ["", "Old order", "New order"],
-      ["Thread changes", "{thread_changes(plan.old_runs)}", "{thread_changes(plan.new_runs)}"],
-    ],
-    [:left, :right, :right],
-  )
+  var rows: List<List<Text>> = [[""], ["Thread changes"], ["Jumps"], ["Jump length, in cells"]]
+  for (title, runs) in [("Old order", plan.old_runs[..]), ("New order", plan.new_runs[..])] {
+    length = F64(jumps.total_length(plan.patches, runs)) / F64(jumps.units_per_cell)
+    rows[0].push(title)
+    rows[1].push("{thread_changes(runs)}")
+    rows[2].push("{plan.patches.size - runs.size}")
+    rows[3].push(length.to_fixed(1))
+  }
+
+  unicode.format_table(rows, [:left, :right, :right])
 }
 
 fn verdict(outcome: Outcome) -> Text {

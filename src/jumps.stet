@@ -1,0 +1,128 @@
+// Shortens the jumps between the patches of one run. No patch leaves its run, so this can't add a
+// thread change.
+import ./design { Cell, Patch, Run }
+
+// Lengths are in hundredths of a cell. With whole numbers, rounding can't make two routes each look
+// shorter than the other.
+pub const units_per_cell = 100
+
+// The most patches that are moved at once. More finds slightly shorter routes, but takes longer.
+const longest_stretch = 32
+
+// A patch of the run. `waits_for` has the numbers of the stops that have to come before it.
+type Stop { start: Cell, end: Cell, waits_for: List<Size> }
+
+fn distance(from: Cell, to: Cell) -> Int {
+  across = F64(to.x - from.x)
+  down = F64(to.y - from.y)
+  length = (across * across + down * down).sqrt() * F64(units_per_cell)
+  length.round().to_int() else panic("a design's cells are at most a few billion apart")
+}
+
+fn last_cell(patch: Patch) -> Cell { patch.cells[patch.cells.size - 1] }
+
+// The thread is cut between runs, so there's no jump from one to the next.
+pub fn total_length(patches: [Patch], runs: [Run]) -> Int {
+  var total = 0
+  for run in runs {
+    for at in 1..run.patches.size {
+      total += distance(last_cell(patches[run.patches[at - 1]]), patches[run.patches[at]].cells[0])
+    }
+  }
+
+  total
+}
+
+// Starts at the first stop, and always goes on to the nearest one that's free.
+fn nearest_first(stops: [Stop]) -> List<Size> {
+  var route = List<Size>(), is_sewn = List.filled(stops.size, false)
+  while route.size < stops.size {
+    here = if route.last() is some(last) { stops[last].end } else { stops[0].start }
+    var nearest: Size? = none, shortest = Int.max_value()
+    for number, stop in stops {
+      if is_sewn[number] { continue }
+      length = distance(here, stop.start)
+      if length < shortest and stop.waits_for.all(lower => is_sewn[lower]) {
+        nearest = number
+        shortest = length
+      }
+    }
+
+    next = nearest else panic("the earliest stop that's left is always free")
+    is_sewn[next] = true
+    route.push(next)
+  }
+
+  route
+}
+
+// `order` lists the stops' numbers, and `places` says where each stop is in that list.
+type Route { stops: [Stop], order: List<Size>, places: List<Size> }
+
+// The jump between two places in the route. There's none before its start or after its end.
+fn Route.jump(self, from: Int, to: Int) -> Int {
+  if from < 0 or to == @order.size { return 0 }
+  distance(@stops[@order[from]].end, @stops[@order[to]].start)
+}
+
+fn Route.length(self) -> Int {
+  var length = 0
+  for place in 1..@order.size { length += @jump(place - 1, place) }
+  length
+}
+
+// Finds an `end` for which it's shorter to sew the places middle..end before start..middle.
+fn Route.find_swap(self, start: Size, middle: Size) -> Size? {
+  gain = @jump(start - 1, start) + @jump(middle - 1, middle) - @jump(start - 1, middle)
+  for last in middle..min(middle + longest_stretch, @order.size) {
+    if @stops[@order[last]].waits_for.any(lower => start <= @places[lower] < middle) { break }
+    end = last + 1
+    if @jump(last, start) + @jump(middle - 1, end) - @jump(last, end) < gain { return end }
+  }
+
+  none
+}
+
+fn Route.swap(edit self, start: Size, middle: Size, end: Size) {
+  @order[start..middle].reverse()
+  @order[middle..end].reverse()
+  @order[start..end].reverse()
+  for place in start..end { @places[@order[place]] = place }
+}
+
+// Swaps neighboring stretches of the route for as long as that shortens it.
+fn improved(stops: [Stop], take order: List<Size>) -> Route {
+  var places = List.filled(order.size, Size(0))
+  for place, number in order { places[number] = place }
+
+  var route = Route { stops, order, places }, has_changed = true
+  while has_changed {
+    has_changed = false
+    for middle in 1..stops.size {
+      for start in max(middle - longest_stretch, 0)..middle {
+        end = route.find_swap(start, middle) else continue
+        route.swap(start, middle, end)
+        has_changed = true
+      }
+    }
+  }
+
+  route
+}
+
+// `beneath` lists, for each patch, the patches that have to be sewn before it. `run` has to follow
+// that already.
+pub fn shorten(patches: [Patch], beneath: [List<Size>], run: Run) -> Run {
+  var numbers = Map<Size, Size>(), stops = List<Stop>()
+  for number, index in run.patches {
+    numbers[index] = number
+    waits_for = beneath[index].filter_map(lower => numbers.get(lower))
+    stops.push(Stop { start: patches[index].cells[0], end: last_cell(patches[index]), waits_for })
+  }
+
+  // The run's own order is one of the starting points, so the result is never longer than that.
+  own = improved(stops, List.filled_by(stops.size, number => Size(number)))
+  nearest = improved(stops, nearest_first(stops))
+  best = if nearest.length() < own.length() { nearest.order } else { own.order }
+  Run { color: run.color, patches: best.map(number => run.patches[number]) }
+}
