@@ -21,12 +21,14 @@ fn distance(from: Cell, to: Cell) -> Int {
 
 fn last_cell(patch: Patch) -> Cell { patch.cells[patch.cells.size - 1] }
 
+pub fn between(from: Patch, to: Patch) -> Int { distance(last_cell(from), to.cells[0]) }
+
 // The thread is cut between runs, so there's no jump from one to the next.
 pub fn total_length(patches: [Patch], runs: [Run]) -> Int {
   var total = 0
   for run in runs {
     for at in 1..run.patches.size {
-      total += distance(last_cell(patches[run.patches[at - 1]]), patches[run.patches[at]].cells[0])
+      total += between(patches[run.patches[at - 1]], patches[run.patches[at]])
     }
   }
 

@@ -1,8 +1,9 @@
 // Takes a design through the old module, the search, the shorter jumps and the checks.
 import ./design { Patch }
-import ./jumps
 import ./old_module { OldModule }
-import ./plan { Plan }
+import ./plan { BrokenRule, Plan }
+import ./regroup
+import ./rules
 import ./search
 
 // `is_fewest` means that no order needs fewer thread changes.
@@ -24,8 +25,13 @@ pub fn reorder(patches: [Patch]) -> Outcome {
   claim if succeeds { result.plan.patches == patches }
 
   old_runs = OldModule.merge_neighbors(patches)
+  if not rules.check_old_order(patches, old_runs) { fail BrokenRule.old_order }
+
   beneath = find_overlaps(patches)
   found = search.fewest_changes(patches, beneath)
-  new_runs = found.runs.map(run => jumps.shorten(patches, beneath, run))
+
+  // If no thread change is saved, starting from the old order keeps the jumps from getting longer.
+  start = if found.runs.size < old_runs.size { found.runs } else { old_runs }
+  new_runs = regroup.shorten_jumps(patches, beneath, start)
   Outcome { plan: Plan.checked(patches, old_runs, new_runs), is_fewest: found.is_fewest }
 }

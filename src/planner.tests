@@ -1,4 +1,5 @@
-import ./sketches { Sketch, own_order, rectangle, sketched }
+import ./jumps
+import ./sketches { Sketch, own_order, rectangle, scattered, sketched }
 
 test "every design gets a plan from the real Python's answers" (sketches: List<Sketch>) {
   patches = sketched(sketches)
@@ -9,7 +10,7 @@ fn sandwich() -> List<Patch> { ["red", "blue", "red"].map(color => rectangle(col
 
 test "an overlap that Python misses can't spoil the picture" {
   OldModule.find_overlaps.answer_next([[], [0], []])
-  expect reorder(sandwich()) fails plan.BrokenRule.overlaps
+  expect reorder(sandwich()) fails BrokenRule.overlaps
 }
 
 test "overlaps that make no sense are refused" {
@@ -22,7 +23,7 @@ test "overlaps that make no sense are refused" {
 
 test "a wrong old order is refused" {
   OldModule.merge_neighbors.answer_next([])
-  expect reorder(sandwich()) fails plan.BrokenRule.old_order
+  expect reorder(sandwich()) fails BrokenRule.old_order
 }
 
 test "the jumps are shortened once the colors are in order" {
@@ -35,4 +36,15 @@ test "the jumps are shortened once the colors are in order" {
   ]
 
   expect reorder(patches).plan.new_runs.map(run => run.patches) == [[0, 3, 1], [2]]
+}
+
+test "an order that saves no thread change has no longer jumps than the old one" {
+  for seed in 0..100 {
+    // The first plan's order has no changes left to save.
+    first = reorder(scattered(u64(seed), 20, 3, 8)).plan
+    again = reorder(design.sewing_order(first.new_runs).map(index => first.patches[index])).plan
+    expect again.new_runs.size == again.old_runs.size
+    expect jumps.total_length(again.patches, again.new_runs)
+      <= jumps.total_length(again.patches, again.old_runs)
+  }
 }
