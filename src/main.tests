@@ -24,6 +24,7 @@ const flags_report = """
   Jump length, in cells        0.0        4.0
 
   The new order saves 1 thread change. No order needs fewer.
+  The finished pictures match cell for cell (5 cells).
 
   """
 

@@ -2,6 +2,7 @@
 import unicode
 import ./design { thread_changes }
 import ./jumps
+import ./picture { Finished }
 import ./plan { Plan }
 import ./planner { Outcome }
 
@@ -44,6 +45,14 @@ fn verdict(outcome: Outcome) -> Text {
   "The new order saves {saved.with_noun("thread change")}. {ending}\n"
 }
 
+fn likeness(finished: Finished) -> Text {
+  differences = picture.count_differences(finished.old_picture, finished.new_picture)
+  if differences > 0 { panic("the pictures of a Plan are proved to match") }
+  "The finished pictures match cell for cell ({finished.new_picture.size.with_noun("cell")}).\n"
+}
+
 pub fn write(outcome: Outcome) -> Text {
-  [instructions(outcome.plan), comparison(outcome.plan), verdict(outcome)].join("\n")
+  plan = outcome.plan
+  finished = picture.finish(plan)
+  [instructions(plan), comparison(plan), verdict(outcome) + likeness(finished)].join("\n")
 }
