@@ -18,6 +18,10 @@ const flags_report = """
   2. Change to white, and sew:
        middle (patch 2), starting at 1 0
 
+  Old order        New order
+  r w w . . r r    r w w . . r r
+  Key: r = red, w = white
+
                          Old order  New order
   Thread changes                 2          1
   Jumps                          0          1

@@ -1,6 +1,7 @@
 // Writes what the class reads.
 import unicode
 import ./design { thread_changes }
+import ./drawing
 import ./jumps
 import ./picture { Finished }
 import ./plan { Plan }
@@ -54,5 +55,6 @@ fn likeness(finished: Finished) -> Text {
 pub fn write(outcome: Outcome) -> Text {
   plan = outcome.plan
   finished = picture.finish(plan)
-  [instructions(plan), comparison(plan), verdict(outcome) + likeness(finished)].join("\n")
+  summary = verdict(outcome) + likeness(finished)
+  [instructions(plan), drawing.draw(finished), comparison(plan), summary].join("\n")
 }
