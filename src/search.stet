@@ -9,7 +9,7 @@ import ./design { Patch, Run }
 
 // Roughly how many steps one pass may take. It's a count and not a time, so that a design gets the
 // same order on every machine.
-const default_effort = 200_000_000
+const default_effort = 1_000_000_000
 
 // What copying and ranking one partial order costs, in the same steps.
 const steps_per_choice = 100
@@ -23,6 +23,9 @@ type Puzzle {
 
   // For each patch, a lower bound on the runs of its color that it and the patches above it take.
   runs_from: List<Int>,
+
+  // For each patch, how much is gained by getting it sewn.
+  urgency: List<Int>,
 }
 
 // A partial order.
@@ -32,6 +35,9 @@ type Progress {
 
   // A lower bound on the runs that are still to come. It's 0 only when everything is sewn.
   runs_needed: Int,
+
+  // The total urgency of what's sewn.
+  score: Int,
 }
 
 fn Puzzle.new(patches: [Patch], beneath: [List<Size>]) -> Puzzle {
@@ -50,7 +56,22 @@ fn Puzzle.new(patches: [Patch], beneath: [List<Size>]) -> Puzzle {
     for index in members { runs_from[index] = counts[index] }
   }
 
-  Puzzle { beneath, color_of, patches_by_color, runs_from }
+  // Tall stacks decide how long the order is. Squaring favors them, and saved changes in trials.
+  urgency = stack_heights(color_of, beneath).map(height => height * height)
+  Puzzle { beneath, color_of, patches_by_color, runs_from, urgency }
+}
+
+// For each patch, the most runs that any stack of patches that rises from it takes.
+fn stack_heights(color_of: [Size], beneath: [List<Size>]) -> List<Int> {
+  var heights = List.filled(color_of.size, 1)
+  for upper in reverse 0..color_of.size {
+    for lower in beneath[upper] {
+      is_change = color_of[lower] != color_of[upper]
+      heights[lower] = max(heights[lower], heights[upper] + Int(is_change))
+    }
+  }
+
+  heights
 }
 
 // For each patch, the most separate runs of `color` in any stack of patches that rises from it.
@@ -92,7 +113,7 @@ fn Puzzle.runs_needed(self, color: Size, sewn: BitSet) -> Int {
 fn Puzzle.start(self) -> Progress {
   var runs_needed = 0
   for color in 0..@patches_by_color.size { runs_needed += @runs_needed(color, BitSet.new()) }
-  Progress { threaded: [], sewn: BitSet.new(), runs_needed }
+  Progress { threaded: [], sewn: BitSet.new(), runs_needed, score: 0 }
 }
 
 // Returns what each color that's worth threading next would lead to.
@@ -101,11 +122,11 @@ fn Puzzle.choices(self, progress: Progress) -> List<Progress> {
   for color, members in @patches_by_color {
     if not members.any(index => @is_free(index, progress.sewn)) { continue }
 
-    var sewn = copy progress.sewn
-    @sew(color, edit sewn, _ => {})
+    var sewn = copy progress.sewn, score = progress.score
+    @sew(color, edit sewn, index => { score += @urgency[index] })
     still_needed = @runs_needed(color, sewn)
     runs_needed = progress.runs_needed - @runs_needed(color, progress.sewn) + still_needed
-    choice = Progress { threaded: progress.threaded + [color], sewn, runs_needed }
+    choice = Progress { threaded: progress.threaded + [color], sewn, runs_needed, score }
 
     // This color has to be threaded at some point, and now it can be finished in one run.
     if still_needed == 0 { return [choice] }
@@ -133,7 +154,7 @@ fn Puzzle.search(self, width: Size, to_beat: Size) -> Pass {
 
     if next.size > width {
       is_complete = false
-      next.sort_by(progress => (progress.runs_needed, -progress.sewn.count()))
+      next.sort_by(progress => -progress.score)
       next.truncate(width)
     }
 

@@ -84,3 +84,9 @@ test "a design that's too tangled to search in full still improves" {
   found = checked_search(patches, effort: 2_000_000)
   expect not found.is_fewest and found.runs.size * 4 < own_order(patches).size
 }
+
+test "the most promising order is the one that starts on the tallest stack" {
+  patches = stacks(["rb", "rb", "brbr"])
+  puzzle = Puzzle.new(patches, all_overlaps(patches))
+  expect puzzle.search(1, patches.size).threaded == some([1, 0, 1, 0])
+}
