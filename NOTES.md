@@ -18,3 +18,19 @@
 5. The new order never needs more thread changes than the old one.
 6. Shortening the jumps never makes them longer, and never costs a thread change.
 7. If I'm told that no order needs fewer changes, then none does.
+
+## Other rules
+- The first threading doesn't count as a change.
+- Patches overlap only if they share a cell. Touching at an edge doesn't count.
+- Overlapping patches keep their order even if they have the same color.
+- A patch that ends up completely hidden is still sewn.
+- If no thread change is saved, the new order's jumps are no longer in total than the old one's.
+- A design always gets the same order, however fast the machine is.
+- Capitals in a color are ignored, and colors are printed in lower case.
+- Patches may share a name. The instructions also number them from 1, in the file's order.
+- X and Y are whole numbers from -2147483648 to 2147483647.
+- A blank line ends a patch's rows.
+- A design with no patches, a patch with no cells, and a control character in a name or a color are
+  refused.
+- Pictures are drawn if they're at most 200 cells each way and show at most 62 colors. Others are
+  still compared. They go side by side if that fits in 100 columns.

@@ -1,3 +1,82 @@
 # Fewer Changes of Thread
 
-`rethread` orders an embroidery design's patches so that the thread is changed less often.
+`rethread` orders an embroidery design's patches so that a single-needle machine is rethreaded less
+often, without changing the finished picture. It prints threading instructions, and compares the new
+order with the one from the old Python module.
+
+The old module, legacy/patch_order.py, still finds the overlaps and the old order, in a sandbox. The
+command searches over everything that's free to be sewn next, and then shortens the jumps within
+each color.
+
+## Running it
+Building needs Python 3.11 or later and a C compiler. Keep the folder main.foreign beside the
+program.
+
+    stet build
+    tmp/main examples/garden.txt
+
+That design goes from 11 thread changes to 4. With `-`, the design comes from standard input:
+
+    tmp/main - <<END
+    patch left red at 0 0
+      ##
+    patch middle white at 1 0
+      ##
+    patch right red at 5 0
+      ##
+    END
+
+This prints:
+
+    1. Thread the needle with red, and sew:
+         left (patch 1), starting at 0 0
+         right (patch 3), starting at 5 0
+    2. Change to white, and sew:
+         middle (patch 2), starting at 1 0
+
+    Old order        New order
+    r w w . . r r    r w w . . r r
+    Key: r = red, w = white
+
+                           Old order  New order
+    Thread changes                 2          1
+    Jumps                          0          1
+    Jump length, in cells        0.0        4.0
+
+    The new order saves 1 thread change. No order needs fewer.
+    The finished pictures match cell for cell (5 cells).
+
+A jump is a move between two patches on the same thread. Each change that's saved becomes a jump, so
+the new order may have more jumping than the old one.
+
+If a design has too many orders to try them all, the command gives the best that it found, and says
+so. Hundreds of patches take up to a few seconds, and 20,000 take most of a minute.
+
+The exit code is 1 for a mistake in the design, 2 for a wrong argument or a failure to read or write,
+and 3 if Python failed or an order didn't pass the checks.
+
+## Design files
+List the patches from the bottom layer up. Each begins with `patch NAME COLOR at X Y`, where the name
+and the color are one word each, X counts to the right and Y counts down. Its rows follow, all
+indented alike, with `#` for a cell to sew and `.` for one to leave. X Y is where the first row
+begins. `//` starts a comment.
+
+## How far to trust it
+**Checked on every run,** before any instruction is printed:
+- Every patch is sewn exactly once, in its own color.
+- Patches that share a cell keep their original order.
+- The old order is the design's own, with a change only where the color changes, and the new order
+  has no more changes than that.
+
+**Proved:**
+- Whatever Python or the search returns, those checks accept exactly the orders that follow those
+  rules (src/rules.stet and src/plan.stet).
+- Any order that passes gives the same finished picture as the old one, cell for cell, where a cell
+  shows the color of the last patch that's sewn over it (src/picture.stet).
+
+**Only tested:**
+- That Python finds the right overlaps, and that the search always gives an order that passes.
+- That "No order needs fewer" is true. This is compared with trying every order of small designs.
+- That shortening never makes the jumps longer. They aren't always the shortest possible.
+- Reading the design, and printing the instructions, the numbers and the drawings. A script follows
+  the printed instructions and checks every layer of the result.
