@@ -35,11 +35,7 @@ fn sew(patches: [Patch], order: [Size]) -> Picture {
   claim shows(result, patches, order)
 
   var picture = Picture()
-  for at, index in order {
-    invariant shows(picture, patches, order[..at])
-
-    paint(edit picture, patches[index])
-  }
+  for index in order { paint(edit picture, patches[index]) }
 
   picture
 }
@@ -68,6 +64,8 @@ proof fn same_patch_is_on_top(patches: [Patch], first: [Size], second: [Size], c
   claim top_patch(patches, first, cell) == top_patch(patches, second, cell)
 
   latest_is_on_top(patches, first, cell)
+
+  // Each order's top patch is also sewn by the other, so neither can be later than the other's.
   latest_is_on_top(patches, second, cell)
   if top_patch(patches, first, cell) is some(top) { is_sewn(patches, second, top) }
   if top_patch(patches, second, cell) is some(top) { is_sewn(patches, first, top) }

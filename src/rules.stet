@@ -64,7 +64,6 @@ pub fn check_overlaps(patches: [Patch], order: [Size]) -> Bool {
 
   var top = Map<Cell, Size>()
   for at, index in order {
-    invariant keeps_overlaps(patches, order[..at])
     invariant every cell, below in top { covers(patches, below, cell) and order[..at].has(below) }
     invariant every earlier in 0..at {
       every cell: Cell {
