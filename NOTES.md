@@ -4,6 +4,9 @@
 - **Where is the old Python module?** It didn't come with SPEC.md, so legacy/patch_order.py was
   written from the spec's description. The class's real one can take its place behind the glue in
   src/old_module.py.
+- **Does the class's module mean the same by an overlap?** Here it means sharing a cell. A module
+  that lists other pairs too, such as patches that only come close, is refused with exit code 3,
+  since the fewest changes couldn't be found from its answer.
 - **What does a design file look like?** The spec names no format, so designs are plain text, with
   each patch drawn on a grid of cells. Machine formats, such as DST and PES, aren't read or written.
 - **Where does a jump begin and end?** The spec doesn't say. A patch is taken to be sewn row by row,

@@ -63,6 +63,7 @@ begins. `//` starts a comment.
 
 ## How far to trust it
 **Checked on every run,** before any instruction is printed:
+- Each overlap that Python reports is real: the two patches share a cell.
 - Every patch is sewn exactly once, in its own color.
 - Patches that share a cell keep their original order.
 - The old order is the design's own, with a change only where the color changes, and the new order
@@ -75,7 +76,7 @@ begins. `//` starts a comment.
   shows the color of the last patch that's sewn over it (src/picture.stet).
 
 **Only tested:**
-- That Python finds the right overlaps, and that the search always gives an order that passes.
+- That Python misses no overlap, and that the search always gives an order that passes.
 - That "No order needs fewer" is true. This is compared with trying every order of small designs.
 - That shortening never makes the jumps longer. They aren't always the shortest possible.
 - Reading the design, and printing the instructions, the numbers and the drawings. A script follows

@@ -66,3 +66,14 @@ test "nothing is printed if Python's answer would spoil the picture" with scenar
       == refusal(3, "the new order swaps two patches that overlap")
   })
 }
+
+test "nothing is printed if Python makes up an overlap" with scenarios {
+  with_tool(() => {
+    dots = "patch a red at 0 0\n#\npatch b blue at 2 0\n#\npatch c red at 4 0\n#"
+    expect run_command("-", input: dots).stdout.contains("saves 1 thread change. No order needs")
+
+    OldModule.find_overlaps.answer_next([[], [0], [1]])
+    expect run_command("-", input: dots)
+      == refusal(3, "the old Python module's overlaps don't fit the design")
+  })
+}

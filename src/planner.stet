@@ -1,6 +1,7 @@
 // Takes a design through the old module, the search, the shorter jumps and the checks.
 import ./design { Patch }
 import ./old_module { OldModule }
+import ./overlaps
 import ./plan { BrokenRule, Plan }
 import ./regroup
 import ./rules
@@ -12,12 +13,10 @@ pub data Outcome { plan: Plan, is_fewest: Bool }
 pub data ImpossibleOverlaps {}
 
 fn find_overlaps(patches: [Patch]) -> List<List<Size>> {
-  beneath = OldModule.find_overlaps(patches)
-  if beneath.size != patches.size { fail ImpossibleOverlaps {} }
-  for upper, lower in beneath {
-    if lower.any(index => index >= upper) { fail ImpossibleOverlaps {} }
-  }
+  claim if succeeds { overlaps.are_real(patches, result) }
 
+  beneath = OldModule.find_overlaps(patches)
+  if not overlaps.check_real(patches, beneath) { fail ImpossibleOverlaps {} }
   beneath
 }
 
