@@ -21,6 +21,7 @@
 5. The new order never needs more thread changes than the old one.
 6. Shortening the jumps never makes them longer, and never costs a thread change.
 7. If I'm told that no order needs fewer changes, then none does.
+8. Every threading has something to sew, and is of another color than the one before it.
 
 ## Other rules
 - The first threading doesn't count as a change.

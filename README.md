@@ -66,6 +66,7 @@ begins. `//` starts a comment.
 - Each overlap that Python reports is real: the two patches share a cell.
 - Every patch is sewn exactly once, in its own color.
 - Patches that share a cell keep their original order.
+- Every threading has something to sew, and is of another color than the one before it.
 - The old order is the design's own, with a change only where the color changes, and the new order
   has no more changes than that.
 

@@ -1,7 +1,9 @@
 // A design with its old order and its new one. Python's answers and the search aren't proved, so
 // they're checked here, and the claims say that no Plan can skip the checks.
 import ./design { Patch, Run }
-import ./rules { is_old_order, keeps_overlaps, sews_each_once, uses_own_colors }
+import ./rules {
+  is_old_order, keeps_overlaps, sews_each_once, uses_own_colors, wastes_no_threading,
+}
 
 pub type Plan {
   pub readonly patches: List<Patch>,
@@ -13,6 +15,7 @@ pub type Plan {
   claim uses_own_colors(@patches, @new_runs)
   claim keeps_overlaps(@patches, @new_runs.flat_map(run => run.patches))
   claim @new_runs.size <= @old_runs.size
+  claim wastes_no_threading(@new_runs)
 
 pub table BrokenRule | message: LogLine {
   old_order          | "the old Python module didn't return the design's own order"
@@ -20,6 +23,7 @@ pub table BrokenRule | message: LogLine {
   own_colors         | "the new order sews a patch in the wrong color"
   overlaps           | "the new order swaps two patches that overlap"
   no_more_changes    | "the new order needs more thread changes than the old one"
+  wasted_threading   | "the new order threads the needle for nothing"
 }
 
 pub fn Plan.checked(patches: [Patch], old_runs: [Run], new_runs: [Run]) -> Plan {
@@ -34,7 +38,8 @@ pub fn Plan.checked(patches: [Patch], old_runs: [Run], new_runs: [Run]) -> Plan 
       and sews_each_once(patches, new_order)
       and uses_own_colors(patches, new_runs)
       and keeps_overlaps(patches, new_order)
-      and new_runs.size <= old_runs.size)
+      and new_runs.size <= old_runs.size
+      and wastes_no_threading(new_runs))
 
   order = design.sewing_order(new_runs)
   if not rules.check_old_order(patches, old_runs) { fail BrokenRule.old_order }
@@ -42,5 +47,6 @@ pub fn Plan.checked(patches: [Patch], old_runs: [Run], new_runs: [Run]) -> Plan 
   if not rules.check_own_colors(patches, new_runs) { fail BrokenRule.own_colors }
   if not rules.check_overlaps(patches, order) { fail BrokenRule.overlaps }
   if new_runs.size > old_runs.size { fail BrokenRule.no_more_changes }
+  if not rules.check_threadings(new_runs) { fail BrokenRule.wasted_threading }
   Plan { patches: copy patches, old_runs: copy old_runs, new_runs: copy new_runs }
 }

@@ -24,6 +24,12 @@ test "an order that breaks a rule is refused" {
   expect check_new([red([0]), blue([1]), red([2]), blue([])]) fails :no_more_changes
 }
 
+test "a threading with nothing to sew, or of the color that's already threaded, is refused" {
+  expect check_new([red([0, 2]), blue([1]), red([])]) fails :wasted_threading
+  expect check_new([blue([]), red([0, 2]), blue([1])]) fails :wasted_threading
+  expect check_new([red([0]), red([2]), blue([1])]) fails :wasted_threading
+}
+
 test "an old order that's wrong, or looks worse than it is, is refused" {
   expect check_old([red([0]), blue([1])]) fails :old_order
   expect check_old([red([0, 2]), blue([1])]) fails :old_order

@@ -87,27 +87,36 @@ fn mark(edit top: Map<Cell, Size>, cells: [Cell], index: Size) {
   for cell in cells { top[cell] = index }
 }
 
-// The old order: the design's own, with a new run only where the color changes.
-pub spec fn is_old_order(patches: [Patch], runs: [Run]) -> Bool {
-  uses_own_colors(patches, runs)
-    and runs.flat_map(run => run.patches) == range_list(0, patches.size)
-    and (every run in runs { run.patches.size > 0 })
+// Each threading has something to sew, and is of another color than the one before it.
+pub spec fn wastes_no_threading(runs: [Run]) -> Bool {
+  (every run in runs { run.patches.size > 0 })
     and (every at in 1..runs.size { runs[at - 1].color != runs[at].color })
 }
 
-pub fn check_old_order(patches: [Patch], runs: [Run]) -> Bool {
-  claim result == is_old_order(patches, runs)
+pub fn check_threadings(runs: [Run]) -> Bool {
+  claim result == wastes_no_threading(runs)
 
   for at in 1..runs.size {
     if runs[at - 1].color == runs[at].color { return false }
   }
+
+  runs.all(run => run.patches.size > 0)
+}
+
+// The old order: the design's own, with a new run only where the color changes.
+pub spec fn is_old_order(patches: [Patch], runs: [Run]) -> Bool {
+  uses_own_colors(patches, runs)
+    and runs.flat_map(run => run.patches) == range_list(0, patches.size)
+    and wastes_no_threading(runs)
+}
+
+pub fn check_old_order(patches: [Patch], runs: [Run]) -> Bool {
+  claim result == is_old_order(patches, runs)
 
   order = design.sewing_order(runs)
   for at, index in order {
     if index != at { return false }
   }
 
-  order.size == patches.size
-    and check_own_colors(patches, runs)
-    and runs.all(run => run.patches.size > 0)
+  order.size == patches.size and check_own_colors(patches, runs) and check_threadings(runs)
 }
