@@ -1,39 +1,13 @@
 // Shortens the jumps between the patches of one run. No patch leaves its run, so this can't add a
 // thread change.
 import ./design { Cell, Patch, Run }
-
-// Lengths are in hundredths of a cell. With whole numbers, rounding can't make two routes each look
-// shorter than the other.
-pub const units_per_cell = 100
+import ./lengths { distance, last_cell }
 
 // The most patches that are moved at once. More finds slightly shorter routes, but takes longer.
 const longest_stretch = 32
 
 // A patch of the run. `waits_for` has the numbers of the stops that have to come before it.
 type Stop { start: Cell, end: Cell, waits_for: List<Size> }
-
-fn distance(from: Cell, to: Cell) -> Int {
-  across = F64(to.x - from.x)
-  down = F64(to.y - from.y)
-  length = (across * across + down * down).sqrt() * F64(units_per_cell)
-  length.round().to_int() else panic("a design's cells are at most a few billion apart")
-}
-
-fn last_cell(patch: Patch) -> Cell { patch.cells[patch.cells.size - 1] }
-
-pub fn between(from: Patch, to: Patch) -> Int { distance(last_cell(from), to.cells[0]) }
-
-// The thread is cut between runs, so there's no jump from one to the next.
-pub fn total_length(patches: [Patch], runs: [Run]) -> Int {
-  var total = 0
-  for run in runs {
-    for at in 1..run.patches.size {
-      total += between(patches[run.patches[at - 1]], patches[run.patches[at]])
-    }
-  }
-
-  total
-}
 
 // Starts at the first stop, and always goes on to the nearest one that's free.
 fn nearest_first(stops: [Stop]) -> List<Size> {

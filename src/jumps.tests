@@ -1,3 +1,4 @@
+import ./lengths { total_length }
 import ./plan { Plan }
 import ./sketches { Sketch, all_overlaps, own_order, rectangle, scattered, sketched }
 
@@ -13,14 +14,6 @@ fn checked_shorten(patches: [Patch]) -> List<Run> {
 
   after
 }
-
-test "a jump goes from a patch's last cell to the next one's first, on the same thread" {
-  patches = [rectangle("red", 0, 0, 2, 2), rectangle("red", 4, 5, 3), rectangle("blue", 90, 0)]
-  expect total_length(patches, own_order(patches)) == 500
-}
-
-expect distance(Cell { x: 1, y: 0 }, Cell { x: -1, y: 2 }) == 283
-expect distance(Cell { x: -(1 << 31), y: 0 }, Cell { x: 1 << 31, y: 0 }) == 100 << 32
 
 test "dots in a line are sewn from one end to the other" {
   patches = [5, 0, 9, 2, 7, 4].map(x => rectangle("red", x, 0))

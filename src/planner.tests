@@ -1,4 +1,4 @@
-import ./jumps
+import ./lengths
 import ./sketches { Sketch, own_order, rectangle, scattered, sketched }
 
 test "every design gets a plan from the real Python's answers" (sketches: List<Sketch>) {
@@ -44,7 +44,7 @@ test "an order that saves no thread change has no longer jumps than the old one"
     first = reorder(scattered(u64(seed), 20, 3, 8)).plan
     again = reorder(design.sewing_order(first.new_runs).map(index => first.patches[index])).plan
     expect again.new_runs.size == again.old_runs.size
-    expect jumps.total_length(again.patches, again.new_runs)
-      <= jumps.total_length(again.patches, again.old_runs)
+    expect lengths.total_length(again.patches, again.new_runs)
+      <= lengths.total_length(again.patches, again.old_runs)
   }
 }

@@ -2,6 +2,7 @@
 // far from the rest of its run, so this moves patches to other runs of their color.
 import ./design { Patch, Run }
 import ./jumps
+import ./lengths
 
 // A place in a run, which is just before the patch that's at `at`.
 type Place { run: Size, at: Size }
@@ -34,7 +35,7 @@ fn Groups.detour(self, before: Size?, index: Size, after: Size?) -> Int {
 
 fn Groups.jump(self, from: Size?, to: Size?) -> Int {
   (some(first), some(second)) = (from, to) else return 0
-  jumps.between(@patches[first], @patches[second])
+  lengths.between(@patches[first], @patches[second])
 }
 
 // Finds the place in another run where a patch adds least to the jumps, if that's less than

@@ -10,9 +10,9 @@ fn checked_lengths(patches: [Patch]) -> (Int, Int) {
   _ = Plan.checked(patches, own_order(patches), after)
   expect after.map(run => run.color) == before.map(run => run.color)
 
-  lengths = (jumps.total_length(patches, before), jumps.total_length(patches, after))
-  expect lengths.1 <= lengths.0
-  lengths
+  totals = (lengths.total_length(patches, before), lengths.total_length(patches, after))
+  expect totals.1 <= totals.0
+  totals
 }
 
 test "a patch waits for the run that passes close to it" {

@@ -1,0 +1,77 @@
+// How long the jumps are, and what moving patches does to that.
+import ./design { Cell, Patch, Run }
+
+// Lengths are in hundredths of a cell. With whole numbers, rounding can't make two routes each look
+// shorter than the other.
+pub const units_per_cell = 100
+
+pub fn distance(from: Cell, to: Cell) -> Int {
+  across = F64(to.x - from.x)
+  down = F64(to.y - from.y)
+  length = (across * across + down * down).sqrt() * F64(units_per_cell)
+  length.round().to_int() else panic("a design's cells are at most a few billion apart")
+}
+
+// To a proof, this is none where `distance` would panic, which lets a sum use it.
+fn known_distance(from: Cell, to: Cell) -> Int? { distance(from, to) }
+
+// Where the needle starts and ends a patch.
+pub data Span { start: Cell, end: Cell }
+
+pub spec fn span_of(patches: [Patch], index: Size) -> Span? {
+  cells = (try patches.get(index)).cells
+  Span { start: cells[0], end: cells[cells.size - 1] }
+}
+
+pub spec fn spans_of(patches: [Patch], order: [Size]) -> [Span?] {
+  order.map(index => span_of(patches, index))
+}
+
+pub spec fn jump(from: Span?, to: Span?) -> Int {
+  (some(first), some(second)) = (from, to) else return 0
+  known_distance(first.end, second.start) else 0
+}
+
+// The jump between two places in a list. There's none before its start or after its end.
+pub spec fn jump_at(spans: [Span?], from: Int, to: Int) -> Int {
+  jump(spans.get(from) else none, spans.get(to) else none)
+}
+
+// The jumps from each of these to the next.
+pub spec fn length_along(spans: [Span?]) -> Int {
+  if spans.size < 2 { return 0 }
+  last = spans.size - 1
+  length_along(spans[..last]) + jump(spans[last - 1], spans[last])
+}
+
+pub spec fn run_length(patches: [Patch], run: Run) -> Int {
+  length_along(spans_of(patches, run.patches))
+}
+
+// The thread is cut between runs, so there's no jump from one to the next.
+pub spec fn jump_length(patches: [Patch], runs: [Run]) -> Int {
+  runs.sum(run => run_length(patches, run))
+}
+
+pub fn last_cell(patch: Patch) -> Cell { patch.cells[patch.cells.size - 1] }
+
+pub fn between(from: Patch, to: Patch) -> Int { distance(last_cell(from), to.cells[0]) }
+
+pub fn total_length(patches: [Patch], runs: [Run]) -> Int {
+  claim result == jump_length(patches, runs)
+
+  var total = 0
+  for number, run in runs {
+    invariant total == jump_length(patches, runs[..number])
+
+    for at in 1..run.patches.size {
+      invariant total
+        == jump_length(patches, runs[..number])
+          + length_along(spans_of(patches, run.patches).first_items(at))
+
+      total += between(patches[run.patches[at - 1]], patches[run.patches[at]])
+    }
+  }
+
+  total
+}
