@@ -75,3 +75,41 @@ pub fn total_length(patches: [Patch], runs: [Run]) -> Int {
 
   total
 }
+
+proof fn length_of_joined(first: [Span?], second: [Span?]) {
+  claim length_along(first + second)
+    == length_along(first)
+      + jump_at(first + second, first.size - 1, first.size)
+      + length_along(second)
+
+  if second.size > 0 { length_of_joined(first, second[..second.size - 1]) }
+}
+
+// Swapping two neighboring stretches changes only the three jumps at their edges.
+pub proof fn length_after_swap(
+  spans: [Span?],
+  swapped: [Span?],
+  start: Int,
+  middle: Int,
+  end: Int,
+) {
+  require 0 <= start < middle < end <= spans.size
+  require swapped == spans[..start] + spans[middle..end] + spans[start..middle] + spans[end..]
+  claim length_along(swapped) - length_along(spans)
+    == jump_at(spans, start - 1, middle)
+      + jump_at(spans, end - 1, start)
+      + jump_at(spans, middle - 1, end)
+      - jump_at(spans, start - 1, start)
+      - jump_at(spans, middle - 1, middle)
+      - jump_at(spans, end - 1, end)
+
+  (head, early, late, tail) =
+    (spans[..start], spans[start..middle], spans[middle..end], spans[end..])
+  prove spans == head + early + late + tail
+  length_of_joined(head, early)
+  length_of_joined(head + early, late)
+  length_of_joined(head + early + late, tail)
+  length_of_joined(head, late)
+  length_of_joined(head + late, early)
+  length_of_joined(head + late + early, tail)
+}
