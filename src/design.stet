@@ -1,7 +1,10 @@
 // A design is a list of patches, in the order in which its author meant them to be sewn.
 
+// A patch's corner fits in 32 bits, and its rows are part of a text, which has at most 2^48 bytes.
+pub type Coordinate = Int where -(1 << 31) <= it <= (1 << 31) + (1 << 48)
+
 // x counts to the right, and y counts down.
-pub data Cell { x: Int, y: Int }
+pub data Cell { x: Coordinate, y: Coordinate }
 
 // The cells are in the order in which the needle visits them.
 pub type Cells = List<Cell> where it.size > 0

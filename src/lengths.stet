@@ -6,14 +6,13 @@ import ./design { Cell, Patch, Run }
 pub const units_per_cell = 100
 
 pub fn distance(from: Cell, to: Cell) -> Int {
+  claim never panics
+
   across = F64(to.x - from.x)
   down = F64(to.y - from.y)
   length = (across * across + down * down).sqrt() * F64(units_per_cell)
-  length.round().to_int() else panic("a design's cells are at most a few billion apart")
+  length.round().to_int() else panic("no two Cells are that far apart")
 }
-
-// To a proof, this is none where `distance` would panic, which lets a sum use it.
-fn known_distance(from: Cell, to: Cell) -> Int? { distance(from, to) }
 
 // Where the needle starts and ends a patch.
 pub data Span { start: Cell, end: Cell }
@@ -29,7 +28,7 @@ pub spec fn spans_of(patches: [Patch], order: [Size]) -> [Span?] {
 
 pub spec fn jump(from: Span?, to: Span?) -> Int {
   (some(first), some(second)) = (from, to) else return 0
-  known_distance(first.end, second.start) else 0
+  distance(first.end, second.start)
 }
 
 // The jump between two places in a list. There's none before its start or after its end.
