@@ -112,3 +112,20 @@ pub proof fn length_after_swap(
   length_of_joined(head + late, early)
   length_of_joined(head + late + early, tail)
 }
+
+// How much longer the jumps are with `span` between two others than without it.
+pub spec fn detour(before: Span?, span: Span?, after: Span?) -> Int {
+  jump(before, span) + jump(span, after) - jump(before, after)
+}
+
+pub proof fn length_after_insert(spans: [Span?], longer: [Span?], at: Int, span: Span?) {
+  require 0 <= at <= spans.size, longer == spans[..at] + [span] + spans[at..]
+  claim length_along(longer)
+    == length_along(spans) + detour(spans.get(at - 1) else none, span, spans.get(at) else none)
+
+  prove spans == spans[..at] + spans[at..]
+
+  length_of_joined(spans[..at], spans[at..])
+  length_of_joined(spans[..at], [span])
+  length_of_joined(spans[..at] + [span], spans[at..])
+}

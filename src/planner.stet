@@ -1,5 +1,6 @@
 // Takes a design through the old module, the search, the shorter jumps and the checks.
 import ./design { Patch }
+import ./lengths { jump_length }
 import ./old_module { OldModule }
 import ./overlaps
 import ./plan { BrokenRule, Plan }
@@ -22,6 +23,11 @@ fn find_overlaps(patches: [Patch]) -> List<List<Size>> {
 
 pub fn reorder(patches: [Patch]) -> Outcome {
   claim if succeeds { result.plan.patches == patches }
+
+  // If no thread change is saved, the jumps are no longer than the old order's.
+  claim if succeeds and result.plan.new_runs.size == result.plan.old_runs.size {
+    jump_length(patches, result.plan.new_runs) <= jump_length(patches, result.plan.old_runs)
+  }
 
   old_runs = OldModule.merge_neighbors(patches)
   if not rules.check_old_order(patches, old_runs) { fail BrokenRule.old_order }
