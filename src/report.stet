@@ -2,6 +2,7 @@
 import unicode
 import ./design { thread_changes }
 import ./drawing
+import ./figures { Figures }
 import ./lengths
 import ./picture { Finished }
 import ./plan { Plan }
@@ -25,10 +26,11 @@ fn instructions(plan: Plan) -> Text {
 fn comparison(plan: Plan) -> Text {
   var rows: List<List<Text>> = [[""], ["Thread changes"], ["Jumps"], ["Jump length, in cells"]]
   for (title, runs) in [("Old order", plan.old_runs[..]), ("New order", plan.new_runs[..])] {
-    length = F64(lengths.total_length(plan.patches, runs)) / F64(lengths.units_per_cell)
+    counted = Figures.of(plan.patches, runs)
+    length = F64(counted.length) / F64(lengths.units_per_cell)
     rows[0].push(title)
-    rows[1].push("{thread_changes(runs)}")
-    rows[2].push("{plan.patches.size - runs.size}")
+    rows[1].push("{counted.changes}")
+    rows[2].push("{counted.jumps}")
     rows[3].push(length.to_fixed(1))
   }
 

@@ -1,0 +1,70 @@
+// The numbers by which two orders are compared. They're worked out from the runs, and claimed to be
+// what someone would count while sewing the patches one after another.
+import ./design { Patch, Run }
+import ./lengths { jump_length }
+import ./rules { uses_own_colors, wastes_no_threading }
+
+pub spec fn same_color(patches: [Patch], first: Size, second: Size) -> Bool {
+  patches.get(first)?.color == patches.get(second)?.color
+}
+
+// How often the next patch is of another color.
+pub spec fn changes_in(patches: [Patch], order: [Size]) -> Int {
+  claim 0 <= result <= max(order.size - 1, 0)
+
+  if order.size < 2 { return 0 }
+  last = order.size - 1
+  changes_in(patches, order[..last]) + Int(not same_color(patches, order[last - 1], order[last]))
+}
+
+// Every other move from one patch to the next is a jump.
+pub spec fn jumps_in(patches: [Patch], order: [Size]) -> Int {
+  max(order.size - 1, 0) - changes_in(patches, order)
+}
+
+// `length` is in `lengths.units_per_cell`.
+pub data Figures { changes: Int, jumps: Int, length: Int }
+
+pub spec fn Figures.describe(self, patches: [Patch], runs: [Run]) -> Bool {
+  order = runs.flat_map(run => run.patches)
+  @changes == changes_in(patches, order)
+    and @jumps == jumps_in(patches, order)
+    and @length == jump_length(patches, runs)
+}
+
+pub fn Figures.of(patches: [Patch], runs: [Run]) -> Figures {
+  proved require uses_own_colors(patches, runs) and wastes_no_threading(runs)
+  claim result.describe(patches, runs)
+
+  proof each_run_is_a_change(patches, runs)
+  Figures {
+    changes: design.thread_changes(runs),
+    jumps: design.sewing_order(runs).size - runs.size,
+    length: lengths.total_length(patches, runs),
+  }
+}
+
+proof fn one_color_adds_one_change(patches: [Patch], done: [Size], more: [Size]) {
+  require more.size > 0, every index in more { same_color(patches, index, more[0]) }
+  require done.size == 0 or not same_color(patches, done[done.size - 1], more[0])
+  claim changes_in(patches, done + more) == changes_in(patches, done) + Int(done.size > 0)
+
+  if more.size > 1 {
+    one_color_adds_one_change(patches, done, more[..more.size - 1])
+  }
+}
+
+pub proof fn each_run_is_a_change(patches: [Patch], runs: [Run]) {
+  require uses_own_colors(patches, runs), wastes_no_threading(runs)
+
+  spec order = runs.flat_map(run => run.patches)
+  claim changes_in(patches, order) == max(runs.size - 1, 0)
+  claim if runs.last() is some(run) { order.size > 0 and order.last() == run.patches.last() }
+
+  if runs.last() is some(run) {
+    earlier = runs[..runs.size - 1]
+    each_run_is_a_change(patches, earlier)
+    prove order == earlier.flat_map(each => each.patches) + run.patches
+    one_color_adds_one_change(patches, earlier.flat_map(each => each.patches), run.patches)
+  }
+}
