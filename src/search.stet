@@ -4,8 +4,11 @@
 // what becomes free along the way. So the only choice is which color to thread next. The search
 // tries them all, one threading at a time. That can take exponential time, so when there are too
 // many partial orders it keeps the most promising ones, and no longer promises the fewest.
+part search_bound
+
 import bitset { BitSet }
 import ./design { Patch, Run }
+import ./overlaps
 
 // Roughly how many steps one pass may take. It's a count and not a time, so that a design gets the
 // same order on every machine.
@@ -27,6 +30,9 @@ type Puzzle {
   // For each patch, how much is gained by getting it sewn.
   urgency: List<Int>,
 }
+  claim @beneath.size == @color_of.size and @runs_from.size == @color_of.size
+  claim is_layered(@beneath) and is_grouped(@color_of, @patches_by_color)
+  claim has_stacks(@color_of, @beneath, @runs_from)
 
 // A partial order.
 type Progress {
@@ -40,20 +46,38 @@ type Progress {
   score: Int,
 }
 
-fn Puzzle.new(patches: [Patch], beneath: [List<Size>]) -> Puzzle {
+// Returns each patch's color, and each color's patches.
+fn number_colors(patches: [Patch]) -> (List<Size>, List<List<Size>>) {
+  claim result.0.size == patches.size and is_grouped(result.0, result.1)
+
   var numbers = Map<Text, Size>(), color_of = List<Size>(), patches_by_color = List<List<Size>>()
   for index, patch in patches {
+    invariant color_of.size == index and is_grouped(color_of, patches_by_color)
+
     color = numbers.get_or_insert(patch.color, patches_by_color.size)
     if color == patches_by_color.size { patches_by_color.push([]) }
     color_of.push(color)
     patches_by_color[color].push(index)
   }
 
+  (color_of, patches_by_color)
+}
+
+fn Puzzle.new(patches: [Patch], beneath: [List<Size>]) -> Puzzle {
+  proved require beneath.size == patches.size and is_layered(beneath)
+
+  (color_of, patches_by_color) = number_colors(patches)
   var runs_from = List.filled(patches.size, 1)
   for color, members in patches_by_color {
+    invariant has_stacks(color_of, beneath, runs_from)
+
     if members.size == 1 { continue }
     counts = runs_in_stacks(color, color_of, beneath)
-    for index in members { runs_from[index] = counts[index] }
+    for index in members {
+      invariant has_stacks(color_of, beneath, runs_from)
+
+      runs_from[index] = counts[index]
+    }
   }
 
   // Tall stacks decide how long the order is. Squaring favors them, and saved changes in trials.
@@ -76,9 +100,16 @@ fn stack_heights(color_of: [Size], beneath: [List<Size>]) -> List<Int> {
 
 // For each patch, the most separate runs of `color` in any stack of patches that rises from it.
 fn runs_in_stacks(color: Size, color_of: [Size], beneath: [List<Size>]) -> List<Int> {
+  proved require beneath.size == color_of.size and is_layered(beneath)
+  claim counts_stacks(color_of, beneath, color, result)
+
   var counts = color_of.map(each => Int(each == color))
   for upper in reverse 0..color_of.size {
+    invariant counts_stacks(color_of, beneath, color, counts)
+
     for lower in beneath[upper] {
+      invariant counts_stacks(color_of, beneath, color, counts)
+
       ends_a_run = color_of[lower] == color and color_of[upper] != color
       counts[lower] = max(counts[lower], counts[upper] + Int(ends_a_run))
     }
@@ -102,8 +133,12 @@ fn Puzzle.sew(self, color: Size, edit sewn: BitSet, visit: fn(Size)) {
 }
 
 fn Puzzle.runs_needed(self, color: Size, sewn: BitSet) -> Int {
+  claim result == most_runs(@runs_from, @patches_by_color[color], sewn)
+
   var most = 0
-  for index in @patches_by_color[color] {
+  for at, index in @patches_by_color[color] {
+    invariant most == most_runs(@runs_from, @patches_by_color[color][..at], sewn)
+
     if not sewn.has(index) { most = max(most, @runs_from[index]) }
   }
 
@@ -111,9 +146,23 @@ fn Puzzle.runs_needed(self, color: Size, sewn: BitSet) -> Int {
 }
 
 fn Puzzle.start(self) -> Progress {
+  claim @is_sound(result) and result.threaded.size == 0
+  claim every index: Int { not result.sewn.has(index) }
+  claim every rival: Rival {
+    if @allows(rival) { result.runs_needed <= rival.colors.size }
+  } by {
+    needs_no_more_than_is_left(self, rival, result)
+  }
+
+  sewn = BitSet.new()
   var runs_needed = 0
-  for color in 0..@patches_by_color.size { runs_needed += @runs_needed(color, BitSet.new()) }
-  Progress { threaded: [], sewn: BitSet.new(), runs_needed, score: 0 }
+  for color in 0..@patches_by_color.size {
+    invariant runs_needed == @bound(sewn, color)
+
+    runs_needed += @runs_needed(color, sewn)
+  }
+
+  Progress { threaded: [], sewn, runs_needed, score: 0 }
 }
 
 // Returns what each color that's worth threading next would lead to.
@@ -187,6 +236,8 @@ pub fn fewest_changes(
   beneath: [List<Size>],
   effort: Size = default_effort,
 ) -> Found {
+  proved require overlaps.are_real(patches, beneath)
+
   puzzle = Puzzle.new(patches, beneath)
   steps_per_progress = patches.size
     + beneath.sum(lower => lower.size)
