@@ -4,7 +4,7 @@
 // what becomes free along the way. So the only choice is which color to thread next. The search
 // tries them all, one threading at a time. That can take exponential time, so when there are too
 // many partial orders it keeps the most promising ones, and no longer promises the fewest.
-part search_bound
+part search_bound, search_steps
 
 import bitset { BitSet }
 import ./design { Patch, Run }
@@ -124,7 +124,17 @@ fn Puzzle.is_free(self, index: Size, sewn: BitSet) -> Bool {
 
 // Sews all that can be sewn in one color. A patch only waits for earlier ones, so one pass will do.
 fn Puzzle.sew(self, color: Size, edit sewn: BitSet, visit: fn(Size)) {
-  for index in @patches_by_color[color] {
+  claim @adds_only(color, old sewn, sewn) and @is_used_up(color, sewn)
+  claim if @is_reachable(old sewn) { @is_reachable(sewn) }
+
+  for at, index in @patches_by_color[color] {
+    invariant @adds_only(color, old sewn, sewn)
+    invariant if @is_reachable(old sewn) { @is_reachable(sewn) }
+    invariant every done in 0..at {
+      member = @patches_by_color[color][done]
+      sewn.has(member) or any lower in @beneath[member] { not sewn.has(lower) }
+    }
+
     if @is_free(index, sewn) {
       sewn.add(index)
       visit(index)
@@ -167,8 +177,23 @@ fn Puzzle.start(self) -> Progress {
 
 // Returns what each color that's worth threading next would lead to.
 fn Puzzle.choices(self, progress: Progress) -> List<Progress> {
+  proved require @is_sound(progress)
+  claim every choice in result { @is_step(progress, choice) }
+  claim @are_enough(progress.sewn, result)
+  claim every rival: Rival {
+    if @allows(rival) and rival.is_matched_by(progress) and progress.runs_needed > 0 {
+      rival.is_followed_by(result)
+    }
+  } by {
+    needs_no_more_than_is_left(self, rival, progress)
+    some_choice_keeps_up(self, rival, progress, result)
+  }
+
   var choices = List<Progress>()
   for color, members in @patches_by_color {
+    invariant every choice in choices { @is_step(progress, choice) }
+    invariant @has_tried(progress.sewn, choices, color)
+
     if not members.any(index => @is_free(index, progress.sewn)) { continue }
 
     var sewn = copy progress.sewn, score = progress.score
@@ -176,6 +201,10 @@ fn Puzzle.choices(self, progress: Progress) -> List<Progress> {
     still_needed = @runs_needed(color, sewn)
     runs_needed = progress.runs_needed - @runs_needed(color, progress.sewn) + still_needed
     choice = Progress { threaded: progress.threaded + [color], sewn, runs_needed, score }
+    proof other_colors_keep_their_bound(
+      self, color, progress.sewn, choice.sewn, @patches_by_color.size,
+    )
+    prove if still_needed == 0 { @finishes_a_color(progress.sewn, choice.sewn) }
 
     // This color has to be threaded at some point, and now it can be finished in one run.
     if still_needed == 0 { return [choice] }

@@ -1,0 +1,180 @@
+// Why the search misses nothing. Whatever a rival has left to sew, one of the search's choices
+// finishes another of its runs, so some partial order always keeps up with it.
+part of search
+
+spec fn includes(larger: BitSet, smaller: BitSet) -> Bool {
+  every index: Int {
+    if smaller.has(index) { larger.has(index) }
+  }
+}
+
+// Nothing of this color is free to be sewn.
+spec fn Puzzle.is_used_up(self, color: Int, sewn: BitSet) -> Bool {
+  every index in 0..@color_of.size {
+    if @color_of[index] == color and not sewn.has(index) {
+      any lower in @beneath[index] { not sewn.has(lower) }
+    }
+  }
+}
+
+spec fn Puzzle.adds_only(self, color: Size, before: BitSet, after: BitSet) -> Bool {
+  includes(after, before) and every index: Int {
+    if after.has(index) and not before.has(index) { @color_of.get(index) == color }
+  }
+}
+
+spec fn Puzzle.is_step(self, from: Progress, to: Progress) -> Bool {
+  @is_sound(to) and includes(to.sewn, from.sewn) and to.threaded.size == from.threaded.size + 1
+}
+
+// Either one of the choices finishes a color, or each color that has something free is among them.
+spec fn Puzzle.are_enough(self, sewn: BitSet, choices: [Progress]) -> Bool {
+  (any choice in choices { @finishes_a_color(sewn, choice.sewn) })
+    or @has_tried(sewn, choices, @patches_by_color.size)
+}
+
+spec fn Puzzle.finishes_a_color(self, before: BitSet, after: BitSet) -> Bool {
+  any index in 0..@color_of.size {
+    not before.has(index) and every other in 0..@color_of.size {
+      if @color_of[other] == @color_of[index] { after.has(other) }
+    }
+  }
+}
+
+spec fn Puzzle.has_tried(self, sewn: BitSet, choices: [Progress], colors: Int) -> Bool {
+  every color in 0..colors {
+    @is_used_up(color, sewn) or any choice in choices { @is_used_up(color, choice.sewn) }
+  }
+}
+
+// The rival's runs that are left would finish this order, with no more runs in all than its own.
+spec fn Rival.is_matched_by(self, progress: Progress) -> Bool {
+  progress.threaded.size + @runs_left(progress.sewn, 0) <= @colors.size
+}
+
+spec fn Rival.is_followed_by(self, orders: [Progress]) -> Bool {
+  any progress in orders { @is_matched_by(progress) }
+}
+
+proof fn other_colors_keep_their_bound(
+  puzzle: Puzzle,
+  color: Size,
+  before: BitSet,
+  after: BitSet,
+  colors: Int,
+) {
+  require puzzle.adds_only(color, before, after), color < puzzle.patches_by_color.size
+  require 0 <= colors <= puzzle.patches_by_color.size
+  decreases colors
+
+  spec members = puzzle.patches_by_color[color]
+  claim puzzle.bound(after, colors) - puzzle.bound(before, colors)
+    == if color < colors {
+      most_runs(puzzle.runs_from, members, after) - most_runs(puzzle.runs_from, members, before)
+    } else {
+      0
+    }
+
+  if colors > 0 {
+    other_colors_keep_their_bound(puzzle, color, before, after, colors - 1)
+    others = puzzle.patches_by_color[colors - 1]
+    prove if color != colors - 1 {
+      every index in others { after.has(index) == before.has(index) }
+    }
+  }
+}
+
+// Sewing more never leaves more runs, and leaves fewer if it finishes `run`.
+proof fn sewing_leaves_less(rival: Rival, before: BitSet, after: BitSet, first: Int, run: Int) {
+  require includes(after, before)
+  decreases rival.colors.size - first
+
+  spec is_finished = first <= run < rival.colors.size
+    and rival.is_unfinished(before, run)
+    and not rival.is_unfinished(after, run)
+  claim rival.runs_left(after, first) + Int(is_finished) <= rival.runs_left(before, first)
+
+  if first < rival.colors.size { sewing_leaves_less(rival, before, after, first + 1, run) }
+}
+
+// The rival's first run from `first` on that has something to sew.
+spec fn Rival.next_run(self, sewn: BitSet, first: Int) -> Int {
+  decreases @colors.size - first
+  claim if @runs_left(sewn, first) > 0 {
+    first <= result < @colors.size and @is_unfinished(sewn, result)
+  }
+
+  claim every run in first..result { not @is_unfinished(sewn, run) }
+
+  if first >= @colors.size or @is_unfinished(sewn, first) {
+    first
+  } else {
+    @next_run(sewn, first + 1)
+  }
+}
+
+// Once the earlier runs are done, nothing of another color holds up a run.
+proof fn using_up_finishes(puzzle: Puzzle, rival: Rival, sewn: BitSet, run: Int, count: Int) {
+  require puzzle.allows(rival), 0 <= run < rival.colors.size, 0 <= count <= puzzle.color_of.size
+  require puzzle.is_used_up(rival.colors[run], sewn)
+  require every earlier in 0..run { not rival.is_unfinished(sewn, earlier) }
+  decreases count
+  claim every index in 0..count {
+    if rival.run_of[index] == run { sewn.has(index) }
+  }
+
+  if count > 0 {
+    using_up_finishes(puzzle, rival, sewn, run, count - 1)
+    prove every lower in puzzle.beneath[count - 1] {
+      if rival.run_of[count - 1] == run { sewn.has(lower) }
+    } by {
+      prove lower < count - 1 and 0 <= rival.run_of[lower] <= run
+      prove if not sewn.has(lower) { rival.is_unfinished(sewn, rival.run_of[lower]) }
+    }
+  }
+}
+
+proof fn some_choice_keeps_up(
+  puzzle: Puzzle,
+  rival: Rival,
+  progress: Progress,
+  choices: [Progress],
+) {
+  require puzzle.allows(rival), rival.is_matched_by(progress), rival.runs_left(progress.sewn, 0) > 0
+  require puzzle.are_enough(progress.sewn, choices)
+  require every choice in choices { puzzle.is_step(progress, choice) }
+  claim rival.is_followed_by(choices)
+
+  sewn = progress.sewn
+  size = puzzle.color_of.size
+
+  // A color that's finished takes at least one of the rival's runs with it.
+  prove every choice in choices {
+    every index in 0..size {
+      if not sewn.has(index)
+          and (every other in 0..size {
+            if puzzle.color_of[other] == puzzle.color_of[index] { choice.sewn.has(other) }
+          }) {
+        rival.is_matched_by(choice)
+      }
+    }
+  } by {
+    sewing_leaves_less(rival, sewn, choice.sewn, 0, rival.run_of[index])
+  }
+
+  // Otherwise, the color of the rival's next run has something free, and threading it finishes that
+  // run.
+  run = rival.next_run(sewn, 0)
+  if puzzle.is_used_up(rival.colors[run], sewn) {
+    using_up_finishes(puzzle, rival, sewn, run, size)
+  }
+
+  prove not puzzle.is_used_up(rival.colors[run], sewn)
+  prove rival.colors[run] < puzzle.patches_by_color.size
+  prove every choice in choices {
+    if puzzle.is_used_up(rival.colors[run], choice.sewn) { rival.is_matched_by(choice) }
+  } by {
+    using_up_finishes(puzzle, rival, choice.sewn, run, size)
+    sewing_leaves_less(rival, sewn, choice.sewn, 0, run)
+  }
+}
