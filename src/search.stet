@@ -158,10 +158,10 @@ fn Puzzle.runs_needed(self, color: Size, sewn: BitSet) -> Int {
 fn Puzzle.start(self) -> Progress {
   claim @is_sound(result) and result.threaded.size == 0
   claim every index: Int { not result.sewn.has(index) }
-  claim every rival: Rival {
-    if @allows(rival) { result.runs_needed <= rival.colors.size }
-  } by {
-    needs_no_more_than_is_left(self, rival, result)
+  claim if @color_of.size > 0 { result.runs_needed > 0 } by {
+    if @color_of.size > 0 {
+      unsewn_needs_a_run(self, result.sewn, 0, @patches_by_color.size)
+    }
   }
 
   sewn = BitSet.new()
@@ -214,29 +214,66 @@ fn Puzzle.choices(self, progress: Progress) -> List<Progress> {
   choices
 }
 
+// Partial orders of one length. `places` finds the one that has sewn a given set of patches.
+type Layer { orders: List<Progress> = [], places: Map<List<u64>, Size> = Map() }
+
+// Adds a partial order, unless another has already sewn the same patches.
+fn Layer.add(edit self, take progress: Progress) {
+  claim is_added(old @orders, @orders, old progress)
+
+  // Proofs don't know that sets with one key are equal, so the sets are compared too.
+  place = @places.get_or_insert(progress.sewn.key(), @orders.size)
+  if @orders.get(place) is some(other) and other.sewn.has_all(progress.sewn) { return }
+  @orders.push(progress)
+}
+
 // `is_complete` means that nothing was left out for lack of room.
 type Pass { threaded: List<Size>?, is_complete: Bool }
 
 // Looks for fewer than `to_beat` runs, keeping `width` partial orders of each length.
 fn Puzzle.search(self, width: Size, to_beat: Size) -> Pass {
+  claim if result.is_complete { @takes_at_least(result.threaded?.size else to_beat) }
+
   var kept: List<Progress> = [@start()], is_complete = true
+  spec var length = 0
   while not kept.is_empty() {
-    var next = List<Progress>(), seen = Set<List<u64>>()
-    for progress in kept {
-      for choice in @choices(progress) {
-        if choice.threaded.size + choice.runs_needed >= to_beat { continue }
-        if choice.runs_needed == 0 { return Pass { threaded: choice.threaded, is_complete } }
-        if seen.add(copy choice.sewn.key()) { next.push(choice) }
+    invariant @are_open(kept, length)
+    invariant if is_complete { @follows_all(kept, to_beat) }
+
+    var next = Layer {}
+    for at, progress in kept {
+      invariant @are_open(next.orders, length + 1)
+      invariant @keeps_up(next.orders, kept[..at], to_beat)
+
+      choices = @choices(progress)
+      for tried, choice in choices {
+        invariant @are_open(next.orders, length + 1)
+        invariant @keeps_up(next.orders, kept[..at], to_beat)
+        invariant @keeps_up(next.orders, choices[..tried], to_beat)
+
+        if choice.threaded.size + choice.runs_needed >= to_beat {
+          proof is_hopeless(self, choice, to_beat)
+          continue
+        }
+
+        if choice.runs_needed == 0 {
+          proof if is_complete { none_is_shorter(self, kept, length, to_beat) }
+          return Pass { threaded: choice.threaded, is_complete }
+        }
+
+        spec before = next.orders
+        next.add(choice)
+        proof adding_keeps_up(before, next.orders, choice)
       }
     }
 
-    if next.size > width {
+    kept = take next.orders
+    spec length += 1
+    if kept.size > width {
       is_complete = false
-      next.sort_by(progress => -progress.score)
-      next.truncate(width)
+      kept.sort_by(progress => -progress.score)
+      kept.truncate(width)
     }
-
-    kept = next
   }
 
   Pass { threaded: none, is_complete }

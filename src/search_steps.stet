@@ -178,3 +178,84 @@ proof fn some_choice_keeps_up(
     sewing_leaves_less(rival, sewn, choice.sewn, 0, run)
   }
 }
+
+spec fn Puzzle.takes_at_least(self, runs: Int) -> Bool {
+  every rival: Rival {
+    if @allows(rival) { rival.colors.size >= runs }
+  }
+}
+
+// Each of these has `length` runs, and more to sew.
+spec fn Puzzle.are_open(self, orders: [Progress], length: Int) -> Bool {
+  every progress in orders {
+    @is_sound(progress)
+      and progress.threaded.size == length
+      and (progress.runs_needed > 0 or @color_of.size == 0)
+  }
+}
+
+spec fn Puzzle.follows_all(self, orders: [Progress], to_beat: Int) -> Bool {
+  every rival: Rival {
+    if @allows(rival) and rival.colors.size < to_beat { rival.is_followed_by(orders) }
+  }
+}
+
+// `next` follows each rival that matters and that `earlier` does.
+spec fn Puzzle.keeps_up(self, next: [Progress], earlier: [Progress], to_beat: Int) -> Bool {
+  every rival: Rival {
+    if @allows(rival) and rival.colors.size < to_beat and rival.is_followed_by(earlier) {
+      rival.is_followed_by(next)
+    }
+  }
+}
+
+spec fn is_added(before: [Progress], after: [Progress], choice: Progress) -> Bool {
+  identical(after, before + [choice])
+    or (identical(after, before) and any other in before { includes(other.sewn, choice.sewn) })
+}
+
+proof fn unsewn_needs_a_run(puzzle: Puzzle, sewn: BitSet, index: Size, colors: Int) {
+  require index < puzzle.color_of.size, not sewn.has(index), puzzle.color_of[index] < colors
+  decreases colors
+  claim puzzle.bound(sewn, colors) > 0
+
+  if puzzle.color_of[index] < colors - 1 { unsewn_needs_a_run(puzzle, sewn, index, colors - 1) }
+}
+
+proof fn is_hopeless(puzzle: Puzzle, choice: Progress, to_beat: Int) {
+  require puzzle.is_sound(choice), choice.threaded.size + choice.runs_needed >= to_beat
+  claim every rival: Rival {
+    if puzzle.allows(rival) and rival.colors.size < to_beat { not rival.is_matched_by(choice) }
+  } by {
+    needs_no_more_than_is_left(puzzle, rival, choice)
+  }
+}
+
+proof fn none_is_shorter(puzzle: Puzzle, kept: [Progress], length: Int, to_beat: Int) {
+  require puzzle.are_open(kept, length), puzzle.follows_all(kept, to_beat), length < to_beat
+  claim puzzle.takes_at_least(length + 1)
+
+  prove every rival: Rival {
+    every progress in kept {
+      if puzzle.allows(rival) and rival.is_matched_by(progress) { rival.colors.size > length }
+    }
+  } by {
+    needs_no_more_than_is_left(puzzle, rival, progress)
+  }
+}
+
+proof fn adding_keeps_up(before: [Progress], after: [Progress], choice: Progress) {
+  require every other in before { other.threaded.size == choice.threaded.size }
+  require is_added(before, after, choice)
+  claim every rival: Rival {
+    if rival.is_followed_by(before) or rival.is_matched_by(choice) { rival.is_followed_by(after) }
+  } by {
+    prove every other in after {
+      if includes(other.sewn, choice.sewn) {
+        rival.runs_left(other.sewn, 0) <= rival.runs_left(choice.sewn, 0)
+      }
+    } by {
+      sewing_leaves_less(rival, choice.sewn, other.sewn, 0, 0)
+    }
+  }
+}
