@@ -75,13 +75,15 @@ begins. `//` starts a comment.
   rules (src/rules.stet and src/plan.stet).
 - Any order that passes gives the same finished picture as the old one, cell for cell, where a cell
   shows the color of the last patch that's sewn over it (src/picture.stet).
+- If it says "No order needs fewer", then no order that sews each patch once and keeps the overlaps
+  has fewer changes, at any size (src/search.stet and src/planner.stet).
 - Shortening the jumps never makes them longer in total, and keeps the same threadings
   (src/regroup.stet). If no change is saved, they're no longer than the old order's
   (src/planner.stet).
 
 **Only tested:**
 - That Python misses no overlap, and that the search always gives an order that passes.
-- That "No order needs fewer" is true. This is compared with trying every order of small designs.
+- That the search gets far enough to say "No order needs fewer".
 - The length of a single jump, and that shortening gains anything. The jumps aren't
   always the shortest possible.
 - Reading the design, and printing the instructions, the numbers and the drawings. A script follows

@@ -2,7 +2,7 @@
 // what someone would count while sewing the patches one after another.
 import ./design { Patch, Run }
 import ./lengths { jump_length }
-import ./rules { uses_own_colors, wastes_no_threading }
+import ./rules { keeps_overlaps, sews_each_once, uses_own_colors, wastes_no_threading }
 
 pub spec fn same_color(patches: [Patch], first: Size, second: Size) -> Bool {
   patches.get(first)?.color == patches.get(second)?.color
@@ -20,6 +20,15 @@ pub spec fn changes_in(patches: [Patch], order: [Size]) -> Int {
 // Every other move from one patch to the next is a jump.
 pub spec fn jumps_in(patches: [Patch], order: [Size]) -> Int {
   max(order.size - 1, 0) - changes_in(patches, order)
+}
+
+// No way of sewing the patches that follows the rules has fewer thread changes than this.
+pub spec fn no_order_needs_fewer(patches: [Patch], changes: Int) -> Bool {
+  every order: List<Size> {
+    if sews_each_once(patches, order) and keeps_overlaps(patches, order) {
+      changes_in(patches, order) >= changes
+    }
+  }
 }
 
 // `length` is in `lengths.units_per_cell`.

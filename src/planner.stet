@@ -1,5 +1,6 @@
 // Takes a design through the old module, the search, the shorter jumps and the checks.
 import ./design { Patch }
+import ./figures
 import ./lengths { jump_length }
 import ./old_module { OldModule }
 import ./overlaps
@@ -23,6 +24,11 @@ fn find_overlaps(patches: [Patch]) -> List<List<Size>> {
 
 pub fn reorder(patches: [Patch]) -> Outcome {
   claim if succeeds { result.plan.patches == patches }
+
+  // This is about every order of the design's cells, whatever overlaps Python reported.
+  claim if succeeds and result.is_fewest {
+    figures.no_order_needs_fewer(patches, design.thread_changes(result.plan.new_runs))
+  }
 
   // If no thread change is saved, the jumps are no longer than the old order's.
   claim if succeeds and result.plan.new_runs.size == result.plan.old_runs.size {

@@ -4,11 +4,13 @@
 // what becomes free along the way. So the only choice is which color to thread next. The search
 // tries them all, one threading at a time. That can take exponential time, so when there are too
 // many partial orders it keeps the most promising ones, and no longer promises the fewest.
-part search_bound, search_steps
+part search_bound, search_steps, search_orders
 
 import bitset { BitSet }
 import ./design { Patch, Run }
+import ./figures { changes_in, no_order_needs_fewer }
 import ./overlaps
+import ./rules { keeps_overlaps, sews_each_once }
 
 // Roughly how many steps one pass may take. It's a count and not a time, so that a design gets the
 // same order on every machine.
@@ -48,11 +50,12 @@ type Progress {
 
 // Returns each patch's color, and each color's patches.
 fn number_colors(patches: [Patch]) -> (List<Size>, List<List<Size>>) {
-  claim result.0.size == patches.size and is_grouped(result.0, result.1)
+  claim numbers_alike(patches, result.0) and is_grouped(result.0, result.1)
 
   var numbers = Map<Text, Size>(), color_of = List<Size>(), patches_by_color = List<List<Size>>()
   for index, patch in patches {
     invariant color_of.size == index and is_grouped(color_of, patches_by_color)
+    invariant every done in 0..index { numbers.get(patches[done].color) == color_of[done] }
 
     color = numbers.get_or_insert(patch.color, patches_by_color.size)
     if color == patches_by_color.size { patches_by_color.push([]) }
@@ -64,7 +67,8 @@ fn number_colors(patches: [Patch]) -> (List<Size>, List<List<Size>>) {
 }
 
 fn Puzzle.new(patches: [Patch], beneath: [List<Size>]) -> Puzzle {
-  proved require beneath.size == patches.size and is_layered(beneath)
+  proved require overlaps.are_real(patches, beneath)
+  claim result.is_for(patches)
 
   (color_of, patches_by_color) = number_colors(patches)
   var runs_from = List.filled(patches.size, 1)
@@ -281,6 +285,8 @@ fn Puzzle.search(self, width: Size, to_beat: Size) -> Pass {
 
 // Threads these colors in turn, skipping any that has nothing to sew.
 fn Puzzle.follow(self, patches: [Patch], threaded: [Size]) -> List<Run> {
+  claim result.size <= threaded.size
+
   var runs = List<Run>(), sewn = BitSet.new()
   for color in threaded {
     var members = List<Size>()
@@ -303,6 +309,7 @@ pub fn fewest_changes(
   effort: Size = default_effort,
 ) -> Found {
   proved require overlaps.are_real(patches, beneath)
+  claim if result.is_fewest { no_order_needs_fewer(patches, result.runs.size - 1) }
 
   puzzle = Puzzle.new(patches, beneath)
   steps_per_progress = patches.size
@@ -314,6 +321,10 @@ pub fn fewest_changes(
   loop {
     pass = puzzle.search(width, runs.size)
     if pass.threaded is some(threaded) { runs = puzzle.follow(patches, threaded) }
+
+    proof if pass.is_complete and patches.size > 0 {
+      no_order_beats_the_rivals(puzzle, patches, runs.size)
+    }
 
     width *= 4
     if pass.is_complete or width * runs.size * steps_per_progress > effort {
