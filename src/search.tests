@@ -1,3 +1,5 @@
+import random
+import ./old_module { OldModule }
 import ./plan { Plan }
 import ./sketches { Sketch, all_overlaps, own_order, rectangle, scattered, sketched }
 
@@ -73,6 +75,66 @@ test "a search with no effort to spare says `fewest` only when it's true" {
   }
 
   expect misses > 0
+}
+
+// The fewest runs for three stacks, none of which has a color twice in a row. `fewest[a][b][c]` is
+// for sewing that many patches of each. The last run takes each top patch that has its color.
+fn fewest_for_stacks(first: Str, second: Str, third: Str) -> Int {
+  var fewest =
+    List.filled(first.size + 1, List.filled(second.size + 1, List.filled(third.size + 1, 0)))
+  for a in 0..=first.size {
+    for b in 0..=second.size {
+      for c in 0..=third.size {
+        if a + b + c == 0 { continue }
+        var best = Int.max_value()
+        for color in "rgby".bytes {
+          (i, j, k) = (
+            without_top(first, a, color),
+            without_top(second, b, color),
+            without_top(third, c, color),
+          )
+          if i + j + k < a + b + c { best = min(best, fewest[i][j][k] + 1) }
+        }
+
+        fewest[a][b][c] = best
+      }
+    }
+  }
+
+  fewest[first.size][second.size][third.size]
+}
+
+fn without_top(word: Str, height: Int, color: u8) -> Int {
+  height - Int(word.get(height - 1) == color)
+}
+
+fn random_stack(edit rng: random.Rng, height: Size) -> Text {
+  var word = "", color = rng.below(4)
+  for _ in 0..height {
+    color = (color + 1 + rng.below(3)) % 4
+    word.push_char(Char("rgby"[color]))
+  }
+
+  word
+}
+
+test "a design with hundreds of patches gets the fewest changes there are, and is told so" {
+  for seed in 0..4 {
+    var rng = random.new(u64(seed))
+    words = [110, 100, 8].map(height => random_stack(edit rng, height))
+    patches = stacks(words.map(word => word[..]))
+    fewest = fewest_for_stacks(words[0], words[1], words[2])
+
+    // Listing every pair in a stack, as `checked_search` does, would use up the search's effort.
+    beneath = OldModule.find_overlaps(patches)
+    found = fewest_changes(patches, beneath)
+    _ = Plan.checked(patches, own_order(patches), found.runs)
+    expect found.is_fewest and found.runs.size == fewest
+
+    // These designs are hard enough that the first pass doesn't settle them.
+    hurried = fewest_changes(patches, beneath, effort: 0)
+    expect hurried.runs.size > fewest and not hurried.is_fewest
+  }
 }
 
 test "the rules hold for any design, at any effort" (sketches: List<Sketch>, effort: u16) {
