@@ -35,7 +35,24 @@ fn read_design(file: cli.FileOrDash) -> List<Patch> {
   patches
 }
 
+// Apart from help on the arguments, there's no other way to standard output.
+claim never uses Stdout except [run, cli.read, cli.report]
+
 fn run(options: Options) {
+  // It prints nothing but the report on the design that it read, and prints that once.
+  claim before io.write_stdout(text) {
+    any read_design(_) returned patches {
+      any planner.reorder(given) returned outcome {
+        given == patches and text == report.write(outcome)
+      }
+    }
+  }
+
+  claim never uses Stdout except [io.write_stdout]
+  claim if succeeds {
+    io.write_stdout.calls.size == 1 and io.write_stdout never failed
+  }
+
   patches = read_design(options.design)
   outcome = planner.reorder(patches) catch e {
     message: Text = match e {

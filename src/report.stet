@@ -1,19 +1,49 @@
-// Writes what the class reads.
+// Writes what the class reads. The claims say that it describes the plan.
 import unicode
-import ./design { thread_changes }
+import ./design { Patch, Run, thread_changes }
 import ./drawing
-import ./figures { Figures }
+import ./figures { Figures, changes_in }
 import ./lengths
 import ./picture { Finished }
 import ./plan { Plan }
 import ./planner { Outcome }
 
+spec fn patch_line(patches: [Patch], index: Size) -> [u8] {
+  patch = patches.get(index) else return []
+  "     {patch.name} (patch {index + 1}), starting at {patch.cells[0].x} {patch.cells[0].y}\n".bytes
+}
+
+spec fn heading(step: Int, color: Str) -> [u8] {
+  if step == 1 {
+    "1. Thread the needle with {color}, and sew:\n".bytes
+  } else {
+    "{step}. Change to {color}, and sew:\n".bytes
+  }
+}
+
+// A numbered step for each run, with a line for each of its patches, all in order.
+spec fn steps(patches: [Patch], runs: [Run]) -> [u8] {
+  run = runs.last() else return []
+  steps(patches, runs[..runs.size - 1])
+    + heading(runs.size, run.color)
+    + run.patches.flat_map(index => patch_line(patches, index))
+}
+
 fn instructions(plan: Plan) -> Text {
+  claim result == steps(plan.patches, plan.new_runs)
+
   var text = ""
   for step, run in plan.new_runs {
+    invariant text == steps(plan.patches, plan.new_runs[..step])
+
     action = if step == 0 { "Thread the needle with" } else { "Change to" }
     text.add("{step + 1}. {action} {run.color}, and sew:\n")
-    for index in run.patches {
+    for at, index in run.patches {
+      invariant text
+        == steps(plan.patches, plan.new_runs[..step])
+          + heading(step + 1, run.color)
+          + run.patches[..at].flat_map(each => patch_line(plan.patches, each))
+
       patch = plan.patches[index]
       start = patch.cells[0]
       text.add("     {patch.name} (patch {index + 1}), starting at {start.x} {start.y}\n")
@@ -23,21 +53,54 @@ fn instructions(plan: Plan) -> Text {
   text
 }
 
-fn comparison(plan: Plan) -> Text {
-  var rows: List<List<Text>> = [[""], ["Thread changes"], ["Jumps"], ["Jump length, in cells"]]
-  for (title, runs) in [("Old order", plan.old_runs[..]), ("New order", plan.new_runs[..])] {
-    counted = Figures.of(plan.patches, runs)
-    length = F64(counted.length) / F64(lengths.units_per_cell)
-    rows[0].push(title)
-    rows[1].push("{counted.changes}")
-    rows[2].push("{counted.jumps}")
-    rows[3].push(length.to_fixed(1))
+fn in_cells(length: Int) -> Text { (F64(length) / F64(lengths.units_per_cell)).to_fixed(1) }
+
+fn comparison_rows(plan: Plan) -> List<List<Text>> {
+  claim result.size == 4 and result[0] == ["", "Old order", "New order"]
+  claim any before: Figures {
+    any after: Figures {
+      before.describe(plan.patches, plan.old_runs)
+        and after.describe(plan.patches, plan.new_runs)
+        and result[1] == ["Thread changes", "{before.changes}", "{after.changes}"]
+        and result[2] == ["Jumps", "{before.jumps}", "{after.jumps}"]
+        and result[3] == ["Jump length, in cells", in_cells(before.length), in_cells(after.length)]
+    }
   }
 
-  unicode.format_table(rows, [:left, :right, :right])
+  before = Figures.of(plan.patches, plan.old_runs)
+  after = Figures.of(plan.patches, plan.new_runs)
+  [
+    ["", "Old order", "New order"],
+    ["Thread changes", "{before.changes}", "{after.changes}"],
+    ["Jumps", "{before.jumps}", "{after.jumps}"],
+    ["Jump length, in cells", in_cells(before.length), in_cells(after.length)],
+  ]
+}
+
+fn comparison(plan: Plan) -> Text {
+  unicode.format_table(comparison_rows(plan), [:left, :right, :right])
+}
+
+spec fn changes_saved(plan: Plan) -> Int {
+  changes_in(plan.patches, plan.old_runs.flat_map(run => run.patches))
+    - changes_in(plan.patches, plan.new_runs.flat_map(run => run.patches))
 }
 
 fn verdict(outcome: Outcome) -> Text {
+  spec count = changes_saved(outcome.plan)
+  claim count >= 0
+  claim result
+    == "The new order saves ".bytes
+      + decimal_with_commas(count)
+      + (if count == 1 { " thread change. " } else { " thread changes. " }).bytes
+      + (if outcome.is_fewest {
+        "No order needs fewer.\n"
+      } else {
+        "There were too many orders to try them all.\n"
+      }).bytes
+
+  proof figures.each_run_is_a_change(outcome.plan.patches, outcome.plan.old_runs)
+  proof figures.each_run_is_a_change(outcome.plan.patches, outcome.plan.new_runs)
   saved = thread_changes(outcome.plan.old_runs) - thread_changes(outcome.plan.new_runs)
   ending = if outcome.is_fewest {
     "No order needs fewer."
@@ -55,6 +118,17 @@ fn likeness(finished: Finished) -> Text {
 }
 
 pub fn write(outcome: Outcome) -> Text {
+  // Each part is about this plan, and there's nothing else.
+  claim result
+    == instructions(outcome.plan)
+      + "\n"
+      + drawing.draw(picture.finish(outcome.plan))
+      + "\n"
+      + comparison(outcome.plan)
+      + "\n"
+      + verdict(outcome)
+      + likeness(picture.finish(outcome.plan))
+
   plan = outcome.plan
   finished = picture.finish(plan)
   summary = verdict(outcome) + likeness(finished)
