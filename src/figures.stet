@@ -73,7 +73,6 @@ pub proof fn each_run_is_a_change(patches: [Patch], runs: [Run]) {
   if runs.last() is some(run) {
     earlier = runs[..runs.size - 1]
     each_run_is_a_change(patches, earlier)
-    prove order == earlier.flat_map(each => each.patches) + run.patches
     one_color_adds_one_change(patches, earlier.flat_map(each => each.patches), run.patches)
   }
 }

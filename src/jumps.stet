@@ -117,11 +117,7 @@ fn improved(stops: [Stop], take order: List<Size>) -> Route {
 
     has_changed = false
     for middle in 1..stops.size {
-      invariant route.stops == stops and length_along(spans_along(stops, route.order)) <= at_first
-
       for start in max(middle - longest_stretch, 0)..middle {
-        invariant route.stops == stops and length_along(spans_along(stops, route.order)) <= at_first
-
         end = route.find_swap(start, middle) else continue
         spec before = spans_along(stops, route.order)
         route.swap(start, middle, end)

@@ -105,9 +105,13 @@ pub proof fn length_after_swap(
   (head, early, late, tail) =
     (spans[..start], spans[start..middle], spans[middle..end], spans[end..])
   prove spans == head + early + late + tail
+
+  // Before the swap, the length is that of the four parts and the three jumps that join them.
   length_of_joined(head, early)
   length_of_joined(head + early, late)
   length_of_joined(head + early + late, tail)
+
+  // After it, the parts are the same, and only the joins differ.
   length_of_joined(head, late)
   length_of_joined(head + late, early)
   length_of_joined(head + late + early, tail)
@@ -122,10 +126,4 @@ pub proof fn length_after_insert(spans: [Span?], longer: [Span?], at: Int, span:
   require 0 <= at <= spans.size, longer == spans[..at] + [span] + spans[at..]
   claim length_along(longer)
     == length_along(spans) + detour(spans.get(at - 1) else none, span, spans.get(at) else none)
-
-  prove spans == spans[..at] + spans[at..]
-
-  length_of_joined(spans[..at], spans[at..])
-  length_of_joined(spans[..at], [span])
-  length_of_joined(spans[..at] + [span], spans[at..])
 }

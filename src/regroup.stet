@@ -134,7 +134,6 @@ fn Groups.try_moving(edit self, index: Size) -> Bool {
   spec before = @runs
   _ = @runs[run].patches.remove(at)
   proof inserting_adds_its_cost(@patches, @runs[run].patches, before[run].patches, at, index)
-  prove jump_length(@patches, @runs) == jump_length(@patches, before) - detour
   @runs[place.run].patches.insert(place.at, index)
   proof inserting_adds_its_cost(
     @patches,
@@ -151,12 +150,7 @@ fn shorten_each(patches: [Patch], beneath: [List<Size>], runs: [Run]) -> List<Ru
   claim same_threadings(result, runs) and jump_length(patches, result) <= jump_length(patches, runs)
 
   var shortened = List<Run>()
-  for at, run in runs {
-    invariant same_threadings(shortened, runs[..at])
-    invariant jump_length(patches, shortened) <= jump_length(patches, runs[..at])
-
-    shortened.push(jumps.shorten(patches, beneath, run))
-  }
+  for run in runs { shortened.push(jumps.shorten(patches, beneath, run)) }
 
   shortened
 }
@@ -168,14 +162,10 @@ pub fn shorten_jumps(patches: [Patch], beneath: [List<Size>], take runs: List<Ru
 
   var groups = Groups.new(patches, beneath, runs), has_moved = true
   while has_moved {
-    invariant groups.patches == patches and same_threadings(groups.runs, old runs)
-    invariant jump_length(patches, groups.runs) <= jump_length(patches, old runs)
-
     groups.runs = shorten_each(patches, beneath, groups.runs)
 
     has_moved = false
     for index in 0..patches.size {
-      invariant groups.patches == patches and same_threadings(groups.runs, old runs)
       invariant jump_length(patches, groups.runs) <= jump_length(patches, old runs)
 
       if groups.try_moving(index) { has_moved = true }

@@ -77,11 +77,7 @@ fn Puzzle.new(patches: [Patch], beneath: [List<Size>]) -> Puzzle {
 
     if members.size == 1 { continue }
     counts = runs_in_stacks(color, color_of, beneath)
-    for index in members {
-      invariant has_stacks(color_of, beneath, runs_from)
-
-      runs_from[index] = counts[index]
-    }
+    for index in members { runs_from[index] = counts[index] }
   }
 
   // Tall stacks decide how long the order is. Squaring favors them, and saved changes in trials.
@@ -109,11 +105,7 @@ fn runs_in_stacks(color: Size, color_of: [Size], beneath: [List<Size>]) -> List<
 
   var counts = color_of.map(each => Int(each == color))
   for upper in reverse 0..color_of.size {
-    invariant counts_stacks(color_of, beneath, color, counts)
-
     for lower in beneath[upper] {
-      invariant counts_stacks(color_of, beneath, color, counts)
-
       ends_a_run = color_of[lower] == color and color_of[upper] != color
       counts[lower] = max(counts[lower], counts[upper] + Int(ends_a_run))
     }
@@ -132,8 +124,6 @@ fn Puzzle.sew(self, color: Size, edit sewn: BitSet, visit: fn(Size)) {
   claim if @is_reachable(old sewn) { @is_reachable(sewn) }
 
   for at, index in @patches_by_color[color] {
-    invariant @adds_only(color, old sewn, sewn)
-    invariant if @is_reachable(old sewn) { @is_reachable(sewn) }
     invariant every done in 0..at {
       member = @patches_by_color[color][done]
       sewn.has(member) or any lower in @beneath[member] { not sewn.has(lower) }
@@ -150,9 +140,7 @@ fn Puzzle.runs_needed(self, color: Size, sewn: BitSet) -> Int {
   claim result == most_runs(@runs_from, @patches_by_color[color], sewn)
 
   var most = 0
-  for at, index in @patches_by_color[color] {
-    invariant most == most_runs(@runs_from, @patches_by_color[color][..at], sewn)
-
+  for index in @patches_by_color[color] {
     if not sewn.has(index) { most = max(most, @runs_from[index]) }
   }
 
@@ -162,19 +150,11 @@ fn Puzzle.runs_needed(self, color: Size, sewn: BitSet) -> Int {
 fn Puzzle.start(self) -> Progress {
   claim @is_sound(result) and result.threaded.size == 0
   claim every index: Int { not result.sewn.has(index) }
-  claim if @color_of.size > 0 { result.runs_needed > 0 } by {
-    if @color_of.size > 0 {
-      unsewn_needs_a_run(self, result.sewn, 0, @patches_by_color.size)
-    }
-  }
+  claim if @color_of.size > 0 { result.runs_needed > 0 }
 
   sewn = BitSet.new()
   var runs_needed = 0
-  for color in 0..@patches_by_color.size {
-    invariant runs_needed == @bound(sewn, color)
-
-    runs_needed += @runs_needed(color, sewn)
-  }
+  for color in 0..@patches_by_color.size { runs_needed += @runs_needed(color, sewn) }
 
   Progress { threaded: [], sewn, runs_needed, score: 0 }
 }
@@ -195,7 +175,6 @@ fn Puzzle.choices(self, progress: Progress) -> List<Progress> {
 
   var choices = List<Progress>()
   for color, members in @patches_by_color {
-    invariant every choice in choices { @is_step(progress, choice) }
     invariant @has_tried(progress.sewn, choices, color)
 
     if not members.any(index => @is_free(index, progress.sewn)) { continue }
@@ -252,7 +231,6 @@ fn Puzzle.search(self, width: Size, to_beat: Size) -> Pass {
       choices = @choices(progress)
       for tried, choice in choices {
         invariant @are_open(next.orders, length + 1)
-        invariant @keeps_up(next.orders, kept[..at], to_beat)
         invariant @keeps_up(next.orders, choices[..tried], to_beat)
 
         if choice.threaded.size + choice.runs_needed >= to_beat {

@@ -170,7 +170,6 @@ proof fn stack_takes_its_runs(
 
   run = rival.run_of[lower]
   colors = puzzle.color_of
-  prove rival.is_unfinished(sewn, run)
   prove every upper in lower + 1..colors.size {
     if (any each in puzzle.beneath[upper] { each == lower })
         and has_stack(
@@ -206,7 +205,6 @@ proof fn bound_is_fair(puzzle: Puzzle, rival: Rival, sewn: BitSet, colors: Int) 
       }
     } by {
       stack_takes_its_runs(puzzle, rival, sewn, color, index, puzzle.runs_from[index])
-      later_runs_are_fewer(rival, sewn, 0, rival.run_of[index], color, colors)
     }
   }
 }

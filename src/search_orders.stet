@@ -51,8 +51,6 @@ proof fn has_a_place(patches: [Patch], order: [Size], index: Int) {
   claim 0 <= run_at(patches, order, place_in(order, index)) <= changes_in(patches, order)
 
   prove order.has(index)
-
-  runs_follow_the_order(patches, order, place_in(order, index), order.size - 1)
 }
 
 proof fn compare_runs(patches: [Patch], order: [Size], first: Int, second: Int) {
@@ -80,7 +78,6 @@ proof fn every_order_is_a_rival(puzzle: Puzzle, patches: [Patch], order: [Size])
   prove every index in 0..patches.size {
     rival.colors.get(rival.run_of[index]) == puzzle.color_of[index]
   } by {
-    has_a_place(patches, order, index)
     first = rival.run_of.find_where(each => each == rival.run_of[index]) else 0
     compare_runs(patches, order, first, index)
   }

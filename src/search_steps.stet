@@ -77,10 +77,6 @@ proof fn other_colors_keep_their_bound(
 
   if colors > 0 {
     other_colors_keep_their_bound(puzzle, color, before, after, colors - 1)
-    others = puzzle.patches_by_color[colors - 1]
-    prove if color != colors - 1 {
-      every index in others { after.has(index) == before.has(index) }
-    }
   }
 }
 
@@ -128,7 +124,6 @@ proof fn using_up_finishes(puzzle: Puzzle, rival: Rival, sewn: BitSet, run: Int,
     prove every lower in puzzle.beneath[count - 1] {
       if rival.run_of[count - 1] == run { sewn.has(lower) }
     } by {
-      prove lower < count - 1 and 0 <= rival.run_of[lower] <= run
       prove if not sewn.has(lower) { rival.is_unfinished(sewn, rival.run_of[lower]) }
     }
   }
@@ -169,8 +164,6 @@ proof fn some_choice_keeps_up(
     using_up_finishes(puzzle, rival, sewn, run, size)
   }
 
-  prove not puzzle.is_used_up(rival.colors[run], sewn)
-  prove rival.colors[run] < puzzle.patches_by_color.size
   prove every choice in choices {
     if puzzle.is_used_up(rival.colors[run], choice.sewn) { rival.is_matched_by(choice) }
   } by {
@@ -214,14 +207,6 @@ spec fn is_added(before: [Progress], after: [Progress], choice: Progress) -> Boo
     or (identical(after, before) and any other in before { includes(other.sewn, choice.sewn) })
 }
 
-proof fn unsewn_needs_a_run(puzzle: Puzzle, sewn: BitSet, index: Size, colors: Int) {
-  require index < puzzle.color_of.size, not sewn.has(index), puzzle.color_of[index] < colors
-  decreases colors
-  claim puzzle.bound(sewn, colors) > 0
-
-  if puzzle.color_of[index] < colors - 1 { unsewn_needs_a_run(puzzle, sewn, index, colors - 1) }
-}
-
 proof fn is_hopeless(puzzle: Puzzle, choice: Progress, to_beat: Int) {
   require puzzle.is_sound(choice), choice.threaded.size + choice.runs_needed >= to_beat
   claim every rival: Rival {
@@ -249,13 +234,5 @@ proof fn adding_keeps_up(before: [Progress], after: [Progress], choice: Progress
   require is_added(before, after, choice)
   claim every rival: Rival {
     if rival.is_followed_by(before) or rival.is_matched_by(choice) { rival.is_followed_by(after) }
-  } by {
-    prove every other in after {
-      if includes(other.sewn, choice.sewn) {
-        rival.runs_left(other.sewn, 0) <= rival.runs_left(choice.sewn, 0)
-      }
-    } by {
-      sewing_leaves_less(rival, choice.sewn, other.sewn, 0, 0)
-    }
   }
 }
