@@ -53,7 +53,7 @@ If a design has too many orders to try them all, the command gives the best that
 so. Hundreds of patches take up to a few seconds, and 20,000 take most of a minute.
 
 The exit code is 1 for a mistake in the design, 2 for a wrong argument or a failure to read or write,
-and 3 if Python failed or an order didn't pass the checks.
+and 3 if Python failed, or its answers or the new order didn't pass the checks.
 
 ## Design files
 List the patches from the bottom layer up. Each begins with `patch NAME COLOR at X Y`, where the name
@@ -70,21 +70,33 @@ begins. `//` starts a comment.
 - The old order is the design's own, with a change only where the color changes, and the new order
   has no more changes than that.
 
-**Proved:**
-- Whatever Python or the search returns, those checks accept exactly the orders that follow those
-  rules (src/rules.stet and src/plan.stet).
+**Proved,** for designs of any size:
+- Whatever Python or the search returns, those checks accept exactly the overlaps and the orders
+  that follow those rules (src/overlaps.stet, src/rules.stet and src/plan.stet).
 - Any order that passes gives the same finished picture as the old one, cell for cell, where a cell
   shows the color of the last patch that's sewn over it (src/picture.stet).
 - If it says "No order needs fewer", then no order that sews each patch once and keeps the overlaps
-  has fewer changes, at any size (src/search.stet and src/planner.stet).
+  has fewer changes (src/search.stet and src/planner.stet).
 - Shortening the jumps never makes them longer in total, and keeps the same threadings
   (src/regroup.stet). If no change is saved, they're no longer than the old order's
-  (src/planner.stet).
+  (src/planner.stet). Each jump is rounded to a hundredth of a cell before they're added up.
+- The instructions list just the order that passed the checks, with each patch's name, number and
+  first cell. The numbers of changes, jumps and saved changes are what you'd count while sewing each
+  order, and the jump length is the sum of its jumps (src/report.stet and src/figures.stet).
+- Apart from help on the arguments, all that goes to standard output is the report on the design
+  that was read (src/main.stet).
+
+The proofs begin with the patches as they were read, and they're about runs that finish. They don't
+say that the command always gives an answer, or how soon.
 
 **Only tested:**
-- That Python misses no overlap, and that the search always gives an order that passes.
-- That the search gets far enough to say "No order needs fewer".
-- The length of a single jump, and that shortening gains anything. The jumps aren't
+- Reading the design.
+- That Python misses no overlap, and that the search and the shortening always give an order that
+  passes. If an order doesn't, the command prints no instructions and exits with 3.
+- That the search gets far enough to say "No order needs fewer". It's compared with trying every
+  order of up to 12 patches, and with an exact answer for three stacks of 218 patches in all.
+- The straight-line length of a single jump, and that shortening gains anything. The jumps aren't
   always the shortest possible.
-- Reading the design, and printing the instructions, the numbers and the drawings. A script follows
-  the printed instructions and checks every layer of the result.
+- Turning the pictures into letters, counting their cells, lining up the table, and rounding its
+  lengths to a tenth of a cell. A script follows the printed instructions, checks every layer of the
+  result, and compares both drawings and all the numbers with it.
