@@ -77,3 +77,13 @@ test "nothing is printed if Python makes up an overlap" with scenarios {
       == refusal(3, "the old Python module's overlaps don't fit the design")
   })
 }
+
+test "a color that's typed in two ways is still one thread" with scenarios {
+  with_tool(() => {
+    spellings = [("écru", "e\u{301}cru"), ("weiß", "WEISS"), ("red", "red\u{200b}")]
+    for (first, second) in spellings {
+      dots = "patch a {first} at 0 0\n#\npatch b blue at 2 0\n#\npatch c {second} at 4 0\n#"
+      expect run_command("-", input: dots) == run_command("-", input: dots.replace(second, first))
+    }
+  })
+}
