@@ -15,6 +15,50 @@ test "comments, capitals in a color, and a file from Windows change nothing" {
   ) == parse("patch a écru at 0 0\n#\n#")
 }
 
+fn colors_read(colors: [Text]) -> List<Text> {
+  parse(colors.map(color => "patch a {color} at 0 0\n#\n").join("")).map(patch => patch.color)
+}
+
+// Ways to type a word that leave it the same word to whoever reads it.
+type Retyping = in_capitals | in_lower_case | accents_apart | accents_joined | pasted(u8)
+
+fn retyped(word: Str, retyping: Retyping) -> Text {
+  match retyping {
+    :in_capitals => unicode.upper(word)
+    :in_lower_case => unicode.lower(word)
+    :accents_apart => unicode.nfd(word)
+    :accents_joined => unicode.nfc(word)
+    :pasted(choice) => {
+      unseen = "\u{ad}\u{200b}\u{200c}\u{2060}\u{fe0f}\u{feff}".char_list()
+      var chars = word.char_list()
+      chars.insert(Int(choice) % (chars.size + 1), unseen[Int(choice) / 8 % unseen.size])
+      chars.map(char => "{char}").join("")
+    }
+  }
+}
+
+// These are all different threads, though some are only an accent apart.
+const threads: List<Text> = [
+  "red", "reed", "rose", "rosé", "weiß", "grün", "grun", "γκρίζος", "жёлтый", "đỏ", "빨강", "c1",
+  "c2",
+]
+
+test "patches get one color just if they name one thread, however it's typed" (
+  choices: List<(u8, List<Retyping>)>,
+) {
+  meant = choices.map(((choice, _)) => threads[Int(choice) % threads.size])
+  var typed = copy meant
+  for at, (_, retypings) in choices {
+    for retyping in retypings { typed[at] = retyped(typed[at], retyping) }
+  }
+
+  colors = colors_read(typed)
+  for at, color in colors {
+    first = meant.find(meant[at]) else panic("it's in the list")
+    expect colors.find(color) == first and color == unicode.lower(typed[first])
+  }
+}
+
 test "a patch may reach past the largest position" {
   expect parse("patch a red at 2147483647 -2147483648\n.#")[0].cells
     == cells([(2147483648, -2147483648)])
