@@ -30,7 +30,9 @@
 - A patch that ends up completely hidden is still sewn.
 - If no thread change is saved, the new order's jumps are no longer in total than the old one's.
 - A design always gets the same order, however fast the machine is.
-- Capitals in a color are ignored, and colors are printed in lower case.
+- Two colors are one thread if they differ only in capitals, in how an accent is typed, or in
+  characters that can't be seen. It's printed as it was first spelled, in lower case. Capitals follow
+  Unicode's default rules and not Turkish ones, so KIRMIZI and kırmızı are two threads.
 - Patches may share a name. The instructions also number them from 1, in the file's order.
 - X and Y are whole numbers from -2147483648 to 2147483647.
 - A blank line ends a patch's rows.

@@ -31,7 +31,14 @@ type Draft {
 
 fn parse_coordinate(word: Str) -> i32? { i32.of(try word.to_int()) }
 
-fn Draft.from_heading(line_number: Int, words: [Str]) -> Draft {
+// Spellings that only differ in capitals, in how an accent is typed or in characters that can't be
+// seen are one thread. Telling them apart would cost the class a needless change.
+fn thread_key(color: Str) -> Text {
+  unicode.name_key(unicode.split_where(color, char => unicode.is_default_ignorable(char)).join(""))
+}
+
+// `colors` has the color for each thread's key, as it was first spelled.
+fn Draft.from_heading(line_number: Int, words: [Str], edit colors: Map<Text, Text>) -> Draft {
   ["patch", name, color, "at", x_word, y_word] = words else fail Problem.bad_heading
   x = parse_coordinate(x_word) else fail Problem.bad_position
   y = parse_coordinate(y_word) else fail Problem.bad_position
@@ -39,8 +46,8 @@ fn Draft.from_heading(line_number: Int, words: [Str]) -> Draft {
     fail Problem.unprintable
   }
 
-  // "Red" and "red" are one thread. Telling them apart would cost the class a needless change.
-  Draft { line_number, name, color: unicode.lower(color), corner: Cell { x, y } }
+  first_spelling = colors.get_or_insert(thread_key(color), unicode.lower(color))
+  Draft { line_number, name, color: first_spelling, corner: Cell { x, y } }
 }
 
 fn Draft.add_row(edit self, indent: Str, row: Str) {
@@ -73,7 +80,7 @@ fn read_row(edit open: Draft?, line: Str) {
 }
 
 pub fn parse(text: Str) -> List<Patch> {
-  var patches = List<Patch>(), open: Draft? = none
+  var patches = List<Patch>(), open: Draft? = none, colors = Map<Text, Text>()
   for index, whole_line in text.trim_prefix("\u{feff}").lines() {
     line_number = index + 1
     (line, comment) = whole_line.cut_text("//")
@@ -87,7 +94,7 @@ pub fn parse(text: Str) -> List<Patch> {
 
     {
       if is_heading {
-        open = Draft.from_heading(line_number, words)
+        open = Draft.from_heading(line_number, words, edit colors)
       } else if not words.is_empty() {
         read_row(edit open, line)
       }
