@@ -87,3 +87,11 @@ test "a color that's typed in two ways is still one thread" with scenarios {
     }
   })
 }
+
+test "a patch isn't lost in a comment whose line ends with a lone CR" with scenarios {
+  with_tool(() => {
+    mixed = "patch a red at 0 0\n#\n// From another file\rpatch b blue at 2 0\r#\r"
+    expect run_command("-", input: mixed)
+      == refusal(1, "line 3: a line has to end with LF or CR LF, and not another kind of break")
+  })
+}
