@@ -1,4 +1,5 @@
 import ./design { Cells }
+import ./sketches { Sketch, sketched }
 
 fn cells(pairs: [(Int, Int)]) -> Cells { pairs.map(((x, y)) => Cell { x, y }) }
 
@@ -93,4 +94,31 @@ test "a damaged file is read or refused, and never crashes" (position: u8, damag
   if mistake_in(damaged) is some((line_number, _)) {
     expect 1 <= line_number <= damaged.lines().size
   }
+}
+
+// Everything that Unicode counts as the end of a line. A file has to use the first two.
+const line_ends: List<Text> = ["\n", "\r\n", "\r", "\x0b", "\x0c", "\u{85}", "\u{2028}", "\u{2029}"]
+
+// What follows a line's text.
+data Tail { has_comment: Bool, end: u8 }
+
+test "a file is read just as an editor shows it, or is refused for its line ends" (
+  sketches: List<Sketch>,
+  tails: List<Tail>,
+  has_odd_ends: Bool,
+) {
+  var lines = List<Text>()
+  for each in sketches {
+    lines.push("patch box {each.thread.name} at {each.x} {each.y}")
+    lines.grow_by(each.height, "  {"#".repeat(each.width)}")
+  }
+
+  var text = ""
+  for at, line in lines {
+    tail = tails.get(at) else Tail { has_comment: false, end: 0 }
+    end = line_ends[Int(tail.end) % (if has_odd_ends { line_ends.size } else { 2 })]
+    text.add("{line}{if tail.has_comment { " // patch # note" } else { "" }}{end}")
+  }
+
+  if not has_odd_ends or mistake_in(text) is none { expect parse(text) == sketched(sketches) }
 }
