@@ -35,7 +35,8 @@
   Unicode's default rules and not Turkish ones, so KIRMIZI and kırmızı are two threads.
 - Patches may share a name. The instructions also number them from 1, in the file's order.
 - X and Y are whole numbers from -2147483648 to 2147483647.
-- A blank line ends a patch's rows.
+- A blank line ends a patch's rows. A line that has only a comment doesn't.
+- Lines end with LF or CR LF. One with another kind of break inside it, such as a lone CR, is refused.
 - A design with no patches, a patch with no cells, and a control character in a name or a color are
   refused.
 - Pictures are drawn if they're at most 200 cells each way and show at most 62 colors. Others are

@@ -14,6 +14,7 @@ pub table Problem | message: LogLine {
   stray_row       | "this row has no `patch` line or other row just above it"
   uneven_indent   | "this row isn't indented like the one above it (write . for an empty cell)"
   no_cells        | "this patch has no # to sew"
+  odd_line_end    | "a line has to end with LF or CR LF, and not another kind of break"
 }
 
 pub data Mistake { line_number: Int, problem: Problem }
@@ -79,10 +80,19 @@ fn read_row(edit open: Draft?, line: Str) {
   draft.add_row(line[..line.size - line.trim_start().size], row)
 }
 
+// An editor may show these as new lines, so a comment would seem to end where it doesn't.
+fn is_line_break(char: Char) -> Bool {
+  char is '\r' | '\x0b' | '\x0c' | '\u{85}' | '\u{2028}' | '\u{2029}'
+}
+
 pub fn parse(text: Str) -> List<Patch> {
   var patches = List<Patch>(), open: Draft? = none, colors = Map<Text, Text>()
   for index, whole_line in text.trim_prefix("\u{feff}").lines() {
     line_number = index + 1
+    if unicode.trim(whole_line).chars.any(char => is_line_break(char)) {
+      fail Mistake { line_number, problem: :odd_line_end }
+    }
+
     (line, comment) = whole_line.cut_text("//")
     if line.is_blank() and comment is not none { continue }
 
