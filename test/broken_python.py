@@ -29,4 +29,14 @@ def check_refused(function, body):
 
 
 assert run_with("").returncode == 0
-check_refused("find_overlaps", "sys.exit('no grid')")
+
+# However a function ends, other than with a right answer, Python gets the blame.
+endings = ["raise ValueError", "raise KeyboardInterrupt", "sys.exit('no grid')", "os._exit(0)", "os.abort()"]
+answers = [None, 7, "text", [], [None, None]]
+for index in [None, -1, 2, 1 << 70, 0.5, "0"]:
+    answers += [[[], [index]], [("red", [0]), ("blue", [index])]]
+answers += [[(color, [0]), ("blue", [1])] for color in [None, b"\xff", "\ud800", "green"]]
+
+for function in ["find_overlaps", "merge_neighbors"]:
+    for body in endings + [f"return {answer!a}" for answer in answers]:
+        check_refused(function, body)
