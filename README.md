@@ -52,8 +52,9 @@ the new order may have more jumping than the old one.
 If a design has too many orders to try them all, the command gives the best that it found, and says
 so. Hundreds of patches take up to a few seconds, and 20,000 take most of a minute.
 
-The exit code is 1 for a mistake in the design, 2 for a wrong argument or a failure to read or write,
-and 3 if Python failed, or its answers or the new order didn't pass the checks.
+The exit code is 1 for a mistake in the design, 2 for a wrong argument, a failure to read or write, or
+a Python module that can't be loaded, and 3 if Python failed, or its answers or the new order didn't
+pass the checks.
 
 ## Design files
 List the patches from the bottom layer up. Each begins with `patch NAME COLOR at X Y`, where the name

@@ -3,6 +3,7 @@ import cli
 import glue
 import io
 import system
+import tasks
 import ./design { Patch }
 import ./design_file
 import ./plan
@@ -57,6 +58,7 @@ fn run(options: Options) {
   outcome = planner.reorder(patches) catch e {
     message: Text = match e {
       glue.LibraryError(error) => "the old Python module failed: {error.message}"
+      tasks.StopReport(_) => "the old Python module stopped, or gave an answer of the wrong type"
       planner.ImpossibleOverlaps(_) => "the old Python module's overlaps don't fit the design"
       plan.BrokenRule(rule) => "{rule.message}"
     }

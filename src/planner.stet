@@ -1,4 +1,8 @@
 // Takes a design through the old module, the search, the shorter jumps and the checks.
+//
+// If Python exits, crashes or gives an answer of the wrong type, its call panics. So each call is
+// isolated, which turns that into a failure.
+import tasks
 import ./design { Patch }
 import ./figures
 import ./lengths { jump_length }
@@ -17,7 +21,7 @@ pub data ImpossibleOverlaps {}
 fn find_overlaps(patches: [Patch]) -> List<List<Size>> {
   claim if succeeds { overlaps.are_real(patches, result) }
 
-  beneath = OldModule.find_overlaps(patches)
+  beneath = tasks.isolated(() => OldModule.find_overlaps(patches))
   if not overlaps.check_real(patches, beneath) { fail ImpossibleOverlaps {} }
   beneath
 }
@@ -35,7 +39,7 @@ pub fn reorder(patches: [Patch]) -> Outcome {
     jump_length(patches, result.plan.new_runs) <= jump_length(patches, result.plan.old_runs)
   }
 
-  old_runs = OldModule.merge_neighbors(patches)
+  old_runs = tasks.isolated(() => OldModule.merge_neighbors(patches))
   if not rules.check_old_order(patches, old_runs) { fail BrokenRule.old_order }
 
   beneath = find_overlaps(patches)
