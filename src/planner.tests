@@ -1,5 +1,5 @@
 import ./lengths
-import ./sketches { Sketch, own_order, rectangle, scattered, sketched }
+import ./sketches { Sketch, all_overlaps, own_order, rectangle, scattered, sketched }
 
 test "every design gets a plan from the real Python's answers" (sketches: List<Sketch>) {
   patches = sketched(sketches)
@@ -47,4 +47,15 @@ test "an order that saves no thread change has no longer jumps than the old one"
     expect lengths.total_length(again.patches, again.new_runs)
       <= lengths.total_length(again.patches, again.old_runs)
   }
+}
+
+test "a module that lists every pair in a stack still gets the fewest changes" {
+  patches = scattered(1, 400, 4, 6)
+  expected = reorder(patches)
+  expect expected.is_fewest
+
+  OldModule.find_overlaps.answer_next(all_overlaps(patches))
+  outcome = reorder(patches)
+  expect outcome.is_fewest
+  expect outcome == expected
 }
