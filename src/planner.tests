@@ -59,3 +59,26 @@ test "a module that lists every pair in a stack still gets the fewest changes" {
   expect outcome.is_fewest
   expect outcome == expected
 }
+
+// The plan depends on nothing else that `find_overlaps` in Python returns.
+test "the search gets the same overlaps however Python lists them" (
+  sketches: List<Sketch>,
+  extras: List<(u8, u8, u8)>,
+) {
+  patches = sketched(sketches)
+  real = all_overlaps(patches)
+  direct = OldModule.find_overlaps(patches)
+
+  // Any real pair may be listed, at any place and any number of times.
+  var listed = copy direct
+  for (patch, pair, place) in extras {
+    if patches.is_empty() { break }
+    upper = Int(patch) % patches.size
+    if real[upper].is_empty() { continue }
+    lower = real[upper][Int(pair) % real[upper].size]
+    listed[upper].insert(Int(place) % (listed[upper].size + 1), lower)
+  }
+
+  OldModule.find_overlaps.answer_next(listed)
+  expect find_overlaps(patches) == direct
+}
