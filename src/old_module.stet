@@ -3,7 +3,8 @@ import glue
 import ./design { Patch, Run }
 
 pub port OldModule {
-  // Returns, for each patch, the earlier patches that lie directly beneath one of its cells.
+  // Returns, for each patch, the earlier patches that lie directly beneath one of its cells. It
+  // may also list those that are further down.
   find_overlaps(patches: [Patch]) readonly -> List<List<Size>> fails glue.LibraryError
 
   // Returns the design's own order, with neighboring patches of one color joined in a run.

@@ -40,3 +40,19 @@ pub fn check_real(patches: [Patch], beneath: [List<Size>]) -> Bool {
 
   true
 }
+
+// Keeps just the patches that lie directly beneath one of each patch's cells, once each and in
+// order. The rest of a stack follows from those, and would only use up the search's effort.
+pub fn only_direct(patches: [Patch], beneath: [List<Size>]) -> List<List<Size>> {
+  proved require are_real(patches, beneath)
+  claim are_real(patches, result)
+
+  var direct = List<List<Size>>(), top = Map<Cell, Size>()
+  for upper, patch in patches {
+    covered = Set.of(patch.cells.filter_map(cell => top.get(cell)))
+    direct.push(Set.of(beneath[upper]).keys().filter(lower => covered.has(lower)).sorted())
+    for cell in patch.cells { top[cell] = upper }
+  }
+
+  direct
+}

@@ -23,7 +23,7 @@ fn find_overlaps(patches: [Patch]) -> List<List<Size>> {
 
   beneath = tasks.isolated(() => OldModule.find_overlaps(patches))
   if not overlaps.check_real(patches, beneath) { fail ImpossibleOverlaps {} }
-  beneath
+  overlaps.only_direct(patches, beneath)
 }
 
 pub fn reorder(patches: [Patch]) -> Outcome {

@@ -60,7 +60,6 @@ test "a module that lists every pair in a stack still gets the fewest changes" {
   expect outcome == expected
 }
 
-// The plan depends on nothing else that `find_overlaps` in Python returns.
 test "the search gets the same overlaps however Python lists them" (
   sketches: List<Sketch>,
   extras: List<(u8, u8, u8)>,
