@@ -159,6 +159,7 @@ pub fn shorten_jumps(patches: [Patch], beneath: [List<Size>], take runs: List<Ru
   // It never costs a thread change, and never makes the jumps longer.
   claim same_threadings(result, old runs)
   claim jump_length(patches, result) <= jump_length(patches, old runs)
+  claim terminates
 
   var groups = Groups.new(patches, beneath, runs), has_moved = true
   while has_moved {

@@ -1,5 +1,6 @@
 #!/usr/bin/env python3
 """Checks that no layout takes the built program much longer than as many dots scattered at random."""
+import math
 import os
 import random
 import resource
@@ -35,6 +36,23 @@ def line_with_a_stray(count):
     return [(2 * number, 0) for number in range(count)] + [(0, 0), (2 * count, 0)]
 
 
+def growing_gaps(count):
+    return shrinking_gaps(count)[::-1]
+
+
+def spiral(count):
+    turns = range(count, 0, -1)
+    return [(round(9 * turn * math.cos(turn / 5)), round(9 * turn * math.sin(turn / 5))) for turn in turns]
+
+
+def rows(count):
+    return [(number % 40, number // 40) for number in range(count)]
+
+
+def shuffled_line(count):
+    return [(x, 0) for x in random.Random(count).sample(range(count), count)]
+
+
 def in_one_run(places):
     return [("red", x, y) for x, y in places]
 
@@ -46,5 +64,6 @@ def between_two_runs(places):
     return [("red", *start), ("blue", *start), *in_one_run(places), ("blue", *end), ("red", *end)]
 
 
-check_time(between_two_runs, 800, [shrinking_gaps])
-check_time(in_one_run, 8000, [line_with_a_stray])
+layouts = [shrinking_gaps, line_with_a_stray, growing_gaps, spiral, rows, shuffled_line]
+check_time(between_two_runs, 800, layouts)
+check_time(in_one_run, 5000, layouts)
