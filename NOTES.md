@@ -29,6 +29,7 @@
 - Overlapping patches keep their order even if they have the same color.
 - A patch that ends up completely hidden is still sewn.
 - If no thread change is saved, the new order's jumps are no longer in total than the old one's.
+- Shortening the jumps stops after a fixed number of rounds, even if another would gain a little.
 - A design always gets the same order, however fast the machine is, and whether the old module lists
   every pair in a stack or just the patch directly beneath.
 - Two colors are one thread if they differ only in capitals, in how an accent is typed, or in

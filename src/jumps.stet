@@ -6,6 +6,9 @@ import ./lengths { Span, distance, jump_at, last_cell, length_along, run_length,
 // The most patches that are moved at once. More finds slightly shorter routes, but takes longer.
 const longest_stretch = 32
 
+// Most routes settle in under 20 passes. But a stray patch only moves back by one stretch in each.
+const most_passes = 32
+
 // A patch of the run. `waits_for` has the numbers of the stops that have to come before it.
 type Stop { start: Cell, end: Cell, waits_for: List<Size> }
 
@@ -103,7 +106,7 @@ fn Route.swap(edit self, start: Size, middle: Size, end: Size) {
   for place in start..end { @places[@order[place]] = place }
 }
 
-// Swaps neighboring stretches of the route for as long as that shortens it.
+// Swaps neighboring stretches of the route where that shortens it.
 fn improved(stops: [Stop], take order: List<Size>) -> Route {
   spec at_first = length_along(spans_along(stops, old order))
   claim result.stops == stops and length_along(spans_along(stops, result.order)) <= at_first
@@ -111,11 +114,11 @@ fn improved(stops: [Stop], take order: List<Size>) -> Route {
   var places = List.filled(order.size, Size(0))
   for place, number in order { places[number] = place }
 
-  var route = Route { stops, order, places }, has_changed = true
-  while has_changed {
+  var route = Route { stops, order, places }
+  for _ in 0..most_passes {
     invariant route.stops == stops and length_along(spans_along(stops, route.order)) <= at_first
 
-    has_changed = false
+    var has_changed = false
     for middle in 1..stops.size {
       for start in max(middle - longest_stretch, 0)..middle {
         end = route.find_swap(start, middle) else continue
@@ -125,6 +128,8 @@ fn improved(stops: [Stop], take order: List<Size>) -> Route {
         has_changed = true
       }
     }
+
+    if not has_changed { break }
   }
 
   route

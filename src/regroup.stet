@@ -4,6 +4,9 @@ import ./design { Patch, Run }
 import ./jumps
 import ./lengths { Span, jump_length, run_length, spans_of }
 
+// Most designs settle in under 10 rounds. In a few, each round only frees the next small move.
+const most_rounds = 16
+
 // A place in a run, which is just before the patch that's at `at`.
 type Place { run: Size, at: Size }
 
@@ -161,16 +164,18 @@ pub fn shorten_jumps(patches: [Patch], beneath: [List<Size>], take runs: List<Ru
   claim jump_length(patches, result) <= jump_length(patches, old runs)
   claim terminates
 
-  var groups = Groups.new(patches, beneath, runs), has_moved = true
-  while has_moved {
+  var groups = Groups.new(patches, beneath, runs)
+  for _ in 0..most_rounds {
     groups.runs = shorten_each(patches, beneath, groups.runs)
 
-    has_moved = false
+    var has_moved = false
     for index in 0..patches.size {
       invariant jump_length(patches, groups.runs) <= jump_length(patches, old runs)
 
       if groups.try_moving(index) { has_moved = true }
     }
+
+    if not has_moved { break }
   }
 
   groups.runs
