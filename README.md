@@ -84,11 +84,13 @@ begins. `//` starts a comment.
 - The instructions list just the order that passed the checks, with each patch's name, number and
   first cell. The numbers of changes, jumps and saved changes are what you'd count while sewing each
   order, and the jump length is the sum of its jumps (src/report.stet and src/figures.stet).
+- The search and the shortening of jumps always come to an end (src/search.stet and
+  src/regroup.stet).
 - Apart from help on the arguments, all that the Stet code writes to standard output is the report on
   the design that was read (src/main.stet).
 
-The proofs begin with the patches as they were read, and they're about runs that finish. They don't
-say that the command always gives an answer, or how soon.
+The proofs begin with the patches as they were read. They don't say that the command always gives an
+answer, or how soon. If Python never answers, the command waits for it.
 
 **Only tested:**
 - Reading the design.

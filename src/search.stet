@@ -220,6 +220,8 @@ fn Puzzle.search(self, width: Size, to_beat: Size) -> Pass {
   var kept: List<Progress> = [@start()], is_complete = true
   spec var length = 0
   while not kept.is_empty() {
+    decreases to_beat + 1 - length
+    invariant kept.is_empty() or length <= to_beat
     invariant @are_open(kept, length)
     invariant if is_complete { @follows_all(kept, to_beat) }
 
@@ -288,6 +290,7 @@ pub fn fewest_changes(
 ) -> Found {
   proved require overlaps.are_real(patches, beneath)
   claim if result.is_fewest { no_order_needs_fewer(patches, result.runs.size - 1) }
+  claim terminates
 
   puzzle = Puzzle.new(patches, beneath)
   steps_per_progress = patches.size
@@ -297,6 +300,9 @@ pub fn fewest_changes(
   // Starting from the design's own order of colors means that the result is never worse than that.
   var runs = puzzle.follow(patches, puzzle.color_of), width = 1
   loop {
+    decreases Int.max_value() - width
+    invariant width >= 1
+
     pass = puzzle.search(width, runs.size)
     if pass.threaded is some(threaded) { runs = puzzle.follow(patches, threaded) }
 
