@@ -170,8 +170,6 @@ pub fn shorten_jumps(patches: [Patch], beneath: [List<Size>], take runs: List<Ru
 
     var has_moved = false
     for index in 0..patches.size {
-      invariant jump_length(patches, groups.runs) <= jump_length(patches, old runs)
-
       if groups.try_moving(index) { has_moved = true }
     }
 

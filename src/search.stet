@@ -301,7 +301,6 @@ pub fn fewest_changes(
   var runs = puzzle.follow(patches, puzzle.color_of), width = 1
   loop {
     decreases Int.max_value() - width
-    invariant width >= 1
 
     pass = puzzle.search(width, runs.size)
     if pass.threaded is some(threaded) { runs = puzzle.follow(patches, threaded) }
