@@ -50,11 +50,12 @@ A jump is a move between two patches on the same thread. Each change that's save
 the new order may have more jumping than the old one.
 
 If a design has too many orders to try them all, the command gives the best that it found, and says
-so. Hundreds of patches take up to a few seconds, and 20,000 take most of a minute.
+so. Hundreds of patches take up to a few seconds, and 20,000 take about a minute. With thousands of
+different colors it can take far longer.
 
-The exit code is 1 for a mistake in the design, 2 for a wrong argument, a failure to read or write, or
-a Python module that can't be loaded, and 3 if Python failed, or its answers or the new order didn't
-pass the checks.
+The exit code is 1 for a mistake in the design, 2 for a wrong argument, a failure to read or write,
+or a Python module that can't be loaded, and 3 if Python failed, or its answers or the new order
+didn't pass the checks.
 
 ## Design files
 List the patches from the bottom layer up. Each begins with `patch NAME COLOR at X Y`, where the name
@@ -86,14 +87,16 @@ begins. `//` starts a comment.
   order, and the jump length is the sum of its jumps (src/report.stet and src/figures.stet).
 - The search and the shortening of jumps always come to an end (src/search.stet and
   src/regroup.stet).
-- Apart from help on the arguments, all that the Stet code writes to standard output is the report on
-  the design that was read (src/main.stet).
+- Apart from help on the arguments, all that the Stet code writes to standard output is the report
+  on the design that was read (src/main.stet).
 
 The proofs begin with the patches as they were read. They don't say that the command always gives an
 answer, or how soon. If Python never answers, the command waits for it.
 
 **Only tested:**
-- Reading the design.
+- Reading the design, including which spellings of a color are one thread.
+- The exit codes, and that six awkward layouts take at most about three times as long as a random
+  one.
 - That Python misses no overlap, and that the search and the shortening always give an order that
   passes. If an order doesn't, the command prints no instructions and exits with 3.
 - That the search gets far enough to say "No order needs fewer". It's compared with trying every
