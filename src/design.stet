@@ -14,7 +14,15 @@ pub data Patch { name: Text, color: Text, cells: Cells }
 // What's sewn with one threading of the needle. A patch is named by its index in the design.
 pub data Run { color: Text, patches: List<Size> }
 
-// The first threading isn't a change.
-pub fn thread_changes(runs: [Run]) -> Int { max(runs.size - 1, 0) }
+// Threading an empty needle isn't a change, and nor is having nothing more to sew.
+pub fn is_change(from: Str?, to: Str?) -> Bool {
+  from is not none and to is not none and from != to
+}
+
+// `needle` is the color that's already threaded, if any is.
+pub fn thread_changes(runs: [Run], needle: Str? = none) -> Int {
+  first = runs.first() else return 0
+  Int(is_change(needle, first.color)) + runs.size - 1
+}
 
 pub fn sewing_order(runs: [Run]) -> List<Size> { runs.flat_map(run => run.patches) }

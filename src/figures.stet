@@ -1,6 +1,6 @@
 // The numbers by which two orders are compared. They're worked out from the runs, and claimed to be
 // what someone would count while sewing the patches one after another.
-import ./design { Patch, Run }
+import ./design { Patch, Run, is_change }
 import ./lengths { jump_length }
 import ./rules { keeps_overlaps, sews_each_once, uses_own_colors, wastes_no_threading }
 
@@ -15,6 +15,15 @@ pub spec fn changes_in(patches: [Patch], order: [Size]) -> Int {
   if order.size < 2 { return 0 }
   last = order.size - 1
   changes_in(patches, order[..last]) + Int(not same_color(patches, order[last - 1], order[last]))
+}
+
+pub spec fn first_color(patches: [Patch], order: [Size]) -> Text? {
+  patches.get(try order.first())?.color
+}
+
+// All the changes, if `needle` is threaded at the start.
+pub spec fn changes_from(needle: Text?, patches: [Patch], order: [Size]) -> Int {
+  Int(is_change(needle, first_color(patches, order))) + changes_in(patches, order)
 }
 
 // Every other move from one patch to the next is a jump.
@@ -34,20 +43,20 @@ pub spec fn no_order_needs_fewer(patches: [Patch], changes: Int) -> Bool {
 // `length` is in `lengths.units_per_cell`.
 pub data Figures { changes: Int, jumps: Int, length: Int }
 
-pub spec fn Figures.describe(self, patches: [Patch], runs: [Run]) -> Bool {
+pub spec fn Figures.describe(self, patches: [Patch], runs: [Run], needle: Text?) -> Bool {
   order = runs.flat_map(run => run.patches)
-  @changes == changes_in(patches, order)
+  @changes == changes_from(needle, patches, order)
     and @jumps == jumps_in(patches, order)
     and @length == jump_length(patches, runs)
 }
 
-pub fn Figures.of(patches: [Patch], runs: [Run]) -> Figures {
+pub fn Figures.of(patches: [Patch], runs: [Run], needle: Text? = none) -> Figures {
   proved require uses_own_colors(patches, runs) and wastes_no_threading(runs)
-  claim result.describe(patches, runs)
+  claim result.describe(patches, runs, needle)
 
   proof each_run_is_a_change(patches, runs)
   Figures {
-    changes: design.thread_changes(runs),
+    changes: design.thread_changes(runs, needle),
     jumps: design.sewing_order(runs).size - runs.size,
     length: lengths.total_length(patches, runs),
   }
@@ -68,6 +77,7 @@ pub proof fn each_run_is_a_change(patches: [Patch], runs: [Run]) {
 
   spec order = runs.flat_map(run => run.patches)
   claim changes_in(patches, order) == max(runs.size - 1, 0)
+  claim first_color(patches, order) == runs.first()?.color
   claim if runs.last() is some(run) { order.size > 0 and order.last() == run.patches.last() }
 
   if runs.last() is some(run) {

@@ -39,3 +39,11 @@ test "an old order that's wrong, or looks worse than it is, is refused" {
   twins = [rectangle("red", 0, 0), rectangle("red", 1, 0)]
   expect Plan.checked(twins, [red([0]), red([1])], [red([0, 1])]) fails :old_order
 }
+
+test "both orders' changes are counted from the needle" {
+  dots = [rectangle("red", 0, 0), rectangle("blue", 2, 0)]
+  own = [red([0]), blue([1])]
+  swapped = [blue([1]), red([0])]
+  expect Plan.checked(dots, own, swapped, "blue").needle == "blue"
+  expect Plan.checked(dots, own, swapped, "red") fails :no_more_changes
+}

@@ -27,7 +27,9 @@ fn find_overlaps(patches: [Patch]) -> List<List<Size>> {
 }
 
 pub fn reorder(patches: [Patch]) -> Outcome {
-  claim if succeeds { result.plan.patches == patches }
+  claim if succeeds {
+    result.plan.patches == patches and result.plan.needle is none
+  }
 
   // This is about every order of the design's cells, whatever overlaps Python reported.
   claim if succeeds and result.is_fewest {

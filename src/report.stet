@@ -2,7 +2,7 @@
 import unicode
 import ./design { Patch, Run, thread_changes }
 import ./drawing
-import ./figures { Figures, changes_in }
+import ./figures { Figures, changes_from }
 import ./lengths
 import ./picture { Finished }
 import ./plan { Plan }
@@ -13,35 +13,43 @@ spec fn patch_line(patches: [Patch], index: Size) -> [u8] {
   "     {patch.name} (patch {index + 1}), starting at {patch.cells[0].x} {patch.cells[0].y}\n".bytes
 }
 
-spec fn heading(step: Int, color: Str) -> [u8] {
-  if step == 1 {
+// `needle` is what was threaded before the first step.
+spec fn heading(step: Int, needle: Text?, color: Text) -> [u8] {
+  if step == 1 and needle is none {
     "1. Thread the needle with {color}, and sew:\n".bytes
+  } else if step == 1 and needle == color {
+    "1. Keep {color} in the needle, and sew:\n".bytes
   } else {
     "{step}. Change to {color}, and sew:\n".bytes
   }
 }
 
 // A numbered step for each run, with a line for each of its patches, all in order.
-spec fn steps(patches: [Patch], runs: [Run]) -> [u8] {
+spec fn steps(patches: [Patch], runs: [Run], needle: Text?) -> [u8] {
   run = runs.last() else return []
-  steps(patches, runs[..runs.size - 1])
-    + heading(runs.size, run.color)
+  steps(patches, runs[..runs.size - 1], needle)
+    + heading(runs.size, needle, run.color)
     + run.patches.flat_map(index => patch_line(patches, index))
 }
 
+fn threading(needle: Str?, color: Str) -> Text {
+  threaded = needle else return "Thread the needle with {color}"
+  if threaded == color { "Keep {color} in the needle" } else { "Change to {color}" }
+}
+
 fn instructions(plan: Plan) -> Text {
-  claim result == steps(plan.patches, plan.new_runs)
+  claim result == steps(plan.patches, plan.new_runs, plan.needle)
 
   var text = ""
   for step, run in plan.new_runs {
-    invariant text == steps(plan.patches, plan.new_runs[..step])
+    invariant text == steps(plan.patches, plan.new_runs[..step], plan.needle)
 
-    action = if step == 0 { "Thread the needle with" } else { "Change to" }
-    text.add("{step + 1}. {action} {run.color}, and sew:\n")
+    needle = if step == 0 { plan.needle } else { some(plan.new_runs[step - 1].color) }
+    text.add("{step + 1}. {threading(needle, run.color)}, and sew:\n")
     for at, index in run.patches {
       invariant text
-        == steps(plan.patches, plan.new_runs[..step])
-          + heading(step + 1, run.color)
+        == steps(plan.patches, plan.new_runs[..step], plan.needle)
+          + heading(step + 1, plan.needle, run.color)
           + run.patches[..at].flat_map(each => patch_line(plan.patches, each))
 
       patch = plan.patches[index]
@@ -59,16 +67,16 @@ fn comparison_rows(plan: Plan) -> List<List<Text>> {
   claim result.size == 4 and result[0] == ["", "Old order", "New order"]
   claim any before: Figures {
     any after: Figures {
-      before.describe(plan.patches, plan.old_runs)
-        and after.describe(plan.patches, plan.new_runs)
+      before.describe(plan.patches, plan.old_runs, plan.needle)
+        and after.describe(plan.patches, plan.new_runs, plan.needle)
         and result[1] == ["Thread changes", "{before.changes}", "{after.changes}"]
         and result[2] == ["Jumps", "{before.jumps}", "{after.jumps}"]
         and result[3] == ["Jump length, in cells", in_cells(before.length), in_cells(after.length)]
     }
   }
 
-  before = Figures.of(plan.patches, plan.old_runs)
-  after = Figures.of(plan.patches, plan.new_runs)
+  before = Figures.of(plan.patches, plan.old_runs, plan.needle)
+  after = Figures.of(plan.patches, plan.new_runs, plan.needle)
   [
     ["", "Old order", "New order"],
     ["Thread changes", "{before.changes}", "{after.changes}"],
@@ -82,8 +90,8 @@ fn comparison(plan: Plan) -> Text {
 }
 
 spec fn changes_saved(plan: Plan) -> Int {
-  changes_in(plan.patches, plan.old_runs.flat_map(run => run.patches))
-    - changes_in(plan.patches, plan.new_runs.flat_map(run => run.patches))
+  changes_from(plan.needle, plan.patches, plan.old_runs.flat_map(run => run.patches))
+    - changes_from(plan.needle, plan.patches, plan.new_runs.flat_map(run => run.patches))
 }
 
 fn verdict(outcome: Outcome) -> Text {
@@ -101,7 +109,8 @@ fn verdict(outcome: Outcome) -> Text {
 
   proof figures.each_run_is_a_change(outcome.plan.patches, outcome.plan.old_runs)
   proof figures.each_run_is_a_change(outcome.plan.patches, outcome.plan.new_runs)
-  saved = thread_changes(outcome.plan.old_runs) - thread_changes(outcome.plan.new_runs)
+  plan = outcome.plan
+  saved = thread_changes(plan.old_runs, plan.needle) - thread_changes(plan.new_runs, plan.needle)
   ending = if outcome.is_fewest {
     "No order needs fewer."
   } else {
