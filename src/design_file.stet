@@ -38,17 +38,30 @@ fn thread_key(color: Str) -> Text {
   unicode.name_key(unicode.split_where(color, char => unicode.is_default_ignorable(char)).join(""))
 }
 
-// `colors` has the color for each thread's key, as it was first spelled.
-fn Draft.from_heading(line_number: Int, words: [Str], edit colors: Map<Text, Text>) -> Draft {
+// The color for each thread's key, as it was first spelled. Designs that are read with one palette
+// have the same color for the same thread.
+pub type Palette { colors: Map<Text, Text> }
+
+pub fn Palette.new() -> Palette { Palette { colors: Map() } }
+
+pub fn Palette.color_for(edit self, spelling: Str) -> Text {
+  @colors.get_or_insert(thread_key(spelling), unicode.lower(spelling))
+}
+
+fn is_printable(word: Str) -> Bool { word.chars.all(char => not char.is_unsafe_to_print()) }
+
+// Whether a `patch` line could have this as its color.
+pub fn is_color(text: Str) -> Bool {
+  text.words().first() == text and not text.contains("//") and is_printable(text)
+}
+
+fn Draft.from_heading(line_number: Int, words: [Str], edit palette: Palette) -> Draft {
   ["patch", name, color, "at", x_word, y_word] = words else fail Problem.bad_heading
   x = parse_coordinate(x_word) else fail Problem.bad_position
   y = parse_coordinate(y_word) else fail Problem.bad_position
-  if [name, color].any(word => word.chars.any(char => char.is_unsafe_to_print())) {
-    fail Problem.unprintable
-  }
+  if not is_printable(name) or not is_printable(color) { fail Problem.unprintable }
 
-  first_spelling = colors.get_or_insert(thread_key(color), unicode.lower(color))
-  Draft { line_number, name, color: first_spelling, corner: Cell { x, y } }
+  Draft { line_number, name, color: palette.color_for(color), corner: Cell { x, y } }
 }
 
 fn Draft.add_row(edit self, indent: Str, row: Str) {
@@ -85,8 +98,8 @@ fn is_line_break(char: Char) -> Bool {
   char is '\r' | '\x0b' | '\x0c' | '\u{85}' | '\u{2028}' | '\u{2029}'
 }
 
-pub fn parse(text: Str) -> List<Patch> {
-  var patches = List<Patch>(), open: Draft? = none, colors = Map<Text, Text>()
+pub fn parse(text: Str, edit palette: Palette) -> List<Patch> {
+  var patches = List<Patch>(), open: Draft? = none
   for index, whole_line in text.trim_prefix("\u{feff}").lines() {
     line_number = index + 1
     if unicode.trim(whole_line).chars.any(char => is_line_break(char)) {
@@ -104,7 +117,7 @@ pub fn parse(text: Str) -> List<Patch> {
 
     {
       if is_heading {
-        open = Draft.from_heading(line_number, words, edit colors)
+        open = Draft.from_heading(line_number, words, edit palette)
       } else if not words.is_empty() {
         read_row(edit open, line)
       }

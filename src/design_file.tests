@@ -1,23 +1,28 @@
 import ./design { Cells }
 import ./sketches { Sketch, sketched }
 
+fn parsed(text: Str) -> List<Patch> {
+  var palette = Palette.new()
+  parse(text, edit palette)
+}
+
 fn cells(pairs: [(Int, Int)]) -> Cells { pairs.map(((x, y)) => Cell { x, y }) }
 
 test "a patch's cells are read row by row, from its corner" {
-  expect parse("patch leaf green at 4 -1\n  .##\n  ...\n  #\npatch dot red at 0 0\n#") == [
+  expect parsed("patch leaf green at 4 -1\n  .##\n  ...\n  #\npatch dot red at 0 0\n#") == [
     Patch { name: "leaf", color: "green", cells: cells([(5, -1), (6, -1), (4, 1)]) },
     Patch { name: "dot", color: "red", cells: cells([(0, 0)]) },
   ]
 }
 
 test "comments, capitals in a color, and a file from Windows change nothing" {
-  expect parse(
+  expect parsed(
     "\u{feff}// Hi\r\n\r\npatch a ÉCRU at 0 0 // top\r\n #  // one\r\n// two\r\n #\r\n\r\n"
-  ) == parse("patch a écru at 0 0\n#\n#")
+  ) == parsed("patch a écru at 0 0\n#\n#")
 }
 
 fn colors_read(colors: [Text]) -> List<Text> {
-  parse(colors.map(color => "patch a {color} at 0 0\n#\n").join("")).map(patch => patch.color)
+  parsed(colors.map(color => "patch a {color} at 0 0\n#\n").join("")).map(patch => patch.color)
 }
 
 // Ways to type a word that leave it the same word to whoever reads it.
@@ -61,14 +66,14 @@ test "patches get one color just if they name one thread, however it's typed" (
 }
 
 test "a patch may reach past the largest position" {
-  expect parse("patch a red at 2147483647 -2147483648\n.#")[0].cells
+  expect parsed("patch a red at 2147483647 -2147483648\n.#")[0].cells
     == cells([(2147483648, -2147483648)])
 }
 
-expect parse("") == []
+expect parsed("") == []
 
 fn mistake_in(text: Str) -> (Int, Problem)? {
-  _ = parse(text) catch mistake { return (mistake.line_number, mistake.problem) }
+  _ = parsed(text) catch mistake { return (mistake.line_number, mistake.problem) }
   none
 }
 
@@ -120,5 +125,19 @@ test "a file is read just as an editor shows it, or is refused for its line ends
     text.add("{line}{if tail.has_comment { " // patch # note" } else { "" }}{end}")
   }
 
-  if not has_odd_ends or mistake_in(text) is none { expect parse(text) == sketched(sketches) }
+  if not has_odd_ends or mistake_in(text) is none { expect parsed(text) == sketched(sketches) }
+}
+
+test "designs that share a palette spell each thread as the first of them did" {
+  var palette = Palette.new()
+  expect parse("patch a Weiß at 0 0\n#", edit palette)[0].color == "weiß"
+  expect parse("patch a WEISS at 0 0\n#", edit palette)[0].color == "weiß"
+  expect palette.color_for("weiss") == "weiß"
+}
+
+test "a text counts as a color just if a design can name it" {
+  odd = each("", " ", "\t", "\n", "\x0b", "\x07", "/", "//", "-", "\u{a0}", "\u{85}", "\u{200b}")
+  text = each("{odd}", "{odd}red", "r{odd}ed", "red{odd}")
+  patches = parsed("patch a {text} at 0 0\n#") catch _ { [] }
+  expect is_color(text) == (patches.first()?.color == text)
 }

@@ -25,7 +25,8 @@ fn read_design(file: cli.FileOrDash) -> List<Patch> {
   }
 
   text = bytes.utf8() else fail Failure { exit_code: 1, message: "the design isn't UTF-8 text" }
-  patches = design_file.parse(text) catch e {
+  var palette = design_file.Palette.new()
+  patches = design_file.parse(text, edit palette) catch e {
     fail Failure { exit_code: 1, message: "line {e.line_number}: {e.problem.message}" }
   }
 
