@@ -21,6 +21,10 @@ pub spec fn first_color(patches: [Patch], order: [Size]) -> Text? {
   patches.get(try order.first())?.color
 }
 
+pub spec fn last_color(patches: [Patch], order: [Size]) -> Text? {
+  patches.get(try order.last())?.color
+}
+
 // All the changes, if `needle` is threaded at the start.
 pub spec fn changes_from(needle: Text?, patches: [Patch], order: [Size]) -> Int {
   Int(is_change(needle, first_color(patches, order))) + changes_in(patches, order)

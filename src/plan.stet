@@ -27,6 +27,7 @@ pub table BrokenRule | message: LogLine {
   overlaps           | "the new order swaps two patches that overlap"
   no_more_changes    | "the new order needs more thread changes than the old one"
   wasted_threading   | "the new order threads the needle for nothing"
+  fair_turns         | "the new order doesn't give each design one turn, as soon as --wait asks"
 }
 
 pub fn Plan.checked(

@@ -1,7 +1,7 @@
 import random
 import ./old_module { OldModule }
 import ./plan { Plan }
-import ./sketches { Sketch, all_overlaps, own_order, rectangle, scattered, sketched }
+import ./sketches { Sketch, all_overlaps, own_order, scattered, sketched, stacks }
 
 // Fails if the order that's found breaks any rule.
 fn checked_search(patches: [Patch], effort: Size = default_effort) -> Found {
@@ -31,16 +31,6 @@ fn fewest_by_model(patches: [Patch]) -> Int {
   }
 
   fewest[fewest.size - 1].values().min() else panic("the design's own order is always allowed")
-}
-
-// Each word is a stack of patches on one cell, from the bottom up, with a letter for each color.
-fn stacks(words: [Str]) -> List<Patch> {
-  var patches = List<Patch>()
-  for x, word in words {
-    for color in word.chars { patches.push(rectangle("{color}", x, 0)) }
-  }
-
-  patches
 }
 
 fn threadings(words: [Str]) -> Text {

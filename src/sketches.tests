@@ -1,6 +1,7 @@
 // Small designs for tests. They have few colors and little room, so patches often overlap.
 import random
 import ./design { Cell, Patch, Run }
+import ./queues { Design, Queue }
 
 pub type Thread = red | green | blue | gold
 pub type Offset = Int where 0 <= it <= 4
@@ -47,4 +48,19 @@ pub fn own_order(patches: [Patch]) -> List<Run> {
   }
 
   runs
+}
+
+// Each word is a stack of patches on one cell, from the bottom up, with a letter for each color.
+pub fn stacks(words: [Str]) -> List<Patch> {
+  var patches = List<Patch>()
+  for x, word in words {
+    for color in word.chars { patches.push(rectangle("{color}", x, 0)) }
+  }
+
+  patches
+}
+
+// Each design is written as its stacks, with spaces between them.
+pub fn queue_of(designs: [Str], needle: Text? = none, wait: Size = 99) -> Queue {
+  Queue { designs: designs.map(each => Design(stacks(each.words().list()))), needle, wait }
 }

@@ -1,0 +1,73 @@
+// A queue with a plan for each turn. As with a Plan, the claims say that none can skip the checks.
+import ./design { Run, thread_changes }
+import ./figures
+import ./plan { BrokenRule, Plan }
+import ./queues { Queue, Sewing }
+
+// `listed` is the design's place in the queue's list.
+pub data Turn { listed: Size, plan: Plan }
+
+pub spec fn as_sewn(turns: [Turn]) -> [Sewing] {
+  turns.map(turn => {
+    Sewing { listed: turn.listed, order: turn.plan.new_runs.flat_map(run => run.patches) }
+  })
+}
+
+// Each turn's plan is for its design, and begins with what's really in the needle.
+pub spec fn follow_on(queue: Queue, turns: [Turn]) -> Bool {
+  every place in 0..turns.size {
+    turns[place].listed < queue.designs.size
+      and turns[place].plan.patches == queue.designs[turns[place].listed]
+      and turns[place].plan.needle == queue.needle_after(as_sewn(turns), place)
+  }
+}
+
+pub type Schedule {
+  pub readonly queue: Queue,
+  pub readonly turns: List<Turn>,
+  pub readonly changes: Int,
+}
+  claim @queue.allows(as_sewn(@turns)) and follow_on(@queue, @turns)
+  claim @changes == @queue.changes_for(as_sewn(@turns))
+  claim @changes <= @queue.changes_for(@queue.old_order())
+
+// A turn that hasn't been checked.
+pub data Proposal { listed: Size, old_runs: List<Run>, new_runs: List<Run> }
+
+fn count_changes(queue: Queue, turns: [Turn]) -> Int {
+  proved require follow_on(queue, turns)
+  claim result == queue.changes_for(as_sewn(turns))
+
+  var changes = 0
+  for place, turn in turns {
+    invariant changes == queue.changes_after(as_sewn(turns), place)
+
+    proof figures.each_run_is_a_change(turn.plan.patches, turn.plan.new_runs)
+    changes += thread_changes(turn.plan.new_runs, turn.plan.needle)
+  }
+
+  changes
+}
+
+pub fn Schedule.checked(queue: Queue, proposals: [Proposal]) -> Schedule {
+  claim if succeeds { result.queue == queue }
+
+  if not queue.check_fair(proposals.map(each => each.listed)) { fail BrokenRule.fair_turns }
+
+  var turns = List<Turn>(), needle = queue.needle
+  for place, proposal in proposals {
+    invariant turns.size == place
+      and every at in 0..place { turns[at].listed == proposals[at].listed }
+    invariant follow_on(queue, turns) and needle == queue.needle_after(as_sewn(turns), place)
+
+    patches = queue.designs[proposal.listed]
+    plan = Plan.checked(patches, proposal.old_runs, proposal.new_runs, needle)
+    proof figures.each_run_is_a_change(plan.patches, plan.new_runs)
+    needle = plan.new_runs.last()?.color
+    turns.push(Turn { listed: proposal.listed, plan })
+  }
+
+  changes = count_changes(queue, turns)
+  if changes > queue.old_changes() { fail BrokenRule.no_more_changes }
+  Schedule { queue, turns, changes }
+}
