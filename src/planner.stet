@@ -3,7 +3,7 @@
 // If Python exits, crashes or gives an answer of the wrong type, its call panics. So each call is
 // isolated, which turns that into a failure.
 import tasks
-import ./design { Patch }
+import ./design { Patch, Run }
 import ./figures
 import ./lengths { jump_length }
 import ./old_module { OldModule }
@@ -26,6 +26,33 @@ fn find_overlaps(patches: [Patch]) -> List<List<Size>> {
   overlaps.only_direct(patches, beneath)
 }
 
+// A design with Python's answers, and the runs that it gets alone, before their jumps are
+// shortened.
+pub type Survey {
+  pub readonly old_runs: List<Run>,
+  pub readonly beneath: List<List<Size>>,
+  pub readonly alone: search.Found,
+}
+
+pub spec fn Survey.is_for(self, patches: [Patch]) -> Bool {
+  overlaps.are_real(patches, @beneath)
+    and if @alone.is_fewest { figures.no_order_needs_fewer(patches, @alone.runs.size - 1) }
+}
+
+pub fn Survey.of(patches: [Patch]) -> Survey {
+  claim if succeeds { result.is_for(patches) }
+
+  old_runs = tasks.isolated(() => OldModule.merge_neighbors(patches))
+  if not rules.check_old_order(patches, old_runs) { fail BrokenRule.old_order }
+
+  beneath = find_overlaps(patches)
+  var alone = search.fewest_changes(patches, beneath)
+
+  // If no thread change is saved, starting from the old order keeps the jumps from getting longer.
+  if alone.runs.size >= old_runs.size { alone.runs = old_runs }
+  Survey { old_runs, beneath, alone }
+}
+
 pub fn reorder(patches: [Patch]) -> Outcome {
   claim if succeeds {
     result.plan.patches == patches and result.plan.needle is none
@@ -41,14 +68,7 @@ pub fn reorder(patches: [Patch]) -> Outcome {
     jump_length(patches, result.plan.new_runs) <= jump_length(patches, result.plan.old_runs)
   }
 
-  old_runs = tasks.isolated(() => OldModule.merge_neighbors(patches))
-  if not rules.check_old_order(patches, old_runs) { fail BrokenRule.old_order }
-
-  beneath = find_overlaps(patches)
-  found = search.fewest_changes(patches, beneath)
-
-  // If no thread change is saved, starting from the old order keeps the jumps from getting longer.
-  start = if found.runs.size < old_runs.size { found.runs } else { old_runs }
-  new_runs = regroup.shorten_jumps(patches, beneath, start)
-  Outcome { plan: Plan.checked(patches, old_runs, new_runs), is_fewest: found.is_fewest }
+  Survey { old_runs, beneath, alone } = Survey.of(patches)
+  new_runs = regroup.shorten_jumps(patches, beneath, alone.runs)
+  Outcome { plan: Plan.checked(patches, old_runs, new_runs), is_fewest: alone.is_fewest }
 }
