@@ -14,7 +14,7 @@ import ./rules { keeps_overlaps, sews_each_once }
 
 // Roughly how many steps one pass may take. It's a count and not a time, so that a design gets the
 // same order on every machine.
-const default_effort = 1_000_000_000
+pub const default_effort = 1_000_000_000
 
 // What copying and ranking one partial order costs, in the same steps.
 const steps_per_choice = 100

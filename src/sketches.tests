@@ -64,3 +64,32 @@ pub fn stacks(words: [Str]) -> List<Patch> {
 pub fn queue_of(designs: [Str], needle: Text? = none, wait: Size = 99) -> Queue {
   Queue { designs: designs.map(each => Design(stacks(each.words().list()))), needle, wait }
 }
+
+// Every order of the numbers below `count` in which each may follow those before it.
+pub fn orders_where(count: Size, may_follow: fn([Size], Size) -> Bool) -> List<List<Size>> {
+  var orders: List<List<Size>> = [[]]
+  for _ in 0..count {
+    var longer = List<List<Size>>()
+    for order in orders {
+      for next in 0..count {
+        if not order.has(next) and may_follow(order, next) { longer.push(order + [next]) }
+      }
+    }
+
+    orders = longer
+  }
+
+  orders
+}
+
+// Every order that keeps the overlaps.
+pub fn all_orders(patches: [Patch]) -> List<List<Size>> {
+  beneath = all_overlaps(patches)
+  orders_where(patches.size, (sewn, next) => beneath[next].all(lower => sewn.has(lower)))
+}
+
+pub fn count_changes(colors: [Text]) -> Int {
+  var changes = 0
+  for at in 1..colors.size { changes += Int(colors[at - 1] != colors[at]) }
+  changes
+}
