@@ -279,6 +279,12 @@ fn Puzzle.follow(self, patches: [Patch], threaded: [Size]) -> List<Run> {
   runs
 }
 
+// The steps in a pass that keeps just one partial order of each length, up to `runs`.
+pub fn least_effort(patches: [Patch], beneath: [List<Size>], runs: Size) -> Int {
+  colors = Set.of(patches.map(patch => patch.color)).size
+  runs * (patches.size + beneath.sum(lower => lower.size) + steps_per_choice * colors)
+}
+
 // `is_fewest` means that the search ruled out every order with fewer runs.
 pub data Found { runs: List<Run>, is_fewest: Bool }
 
@@ -293,9 +299,7 @@ pub fn fewest_changes(
   claim terminates
 
   puzzle = Puzzle.new(patches, beneath)
-  steps_per_progress = patches.size
-    + beneath.sum(lower => lower.size)
-    + steps_per_choice * puzzle.patches_by_color.size
+  steps_per_progress = least_effort(patches, beneath, 1)
 
   // Starting from the design's own order of colors means that the result is never worse than that.
   var runs = puzzle.follow(patches, puzzle.color_of), width = 1

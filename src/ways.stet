@@ -1,0 +1,119 @@
+// Finds the ways of sewing a design that a queue might want. All that matters to the other turns is
+// the color that it begins with and the one that it ends with, so there's a search for each pair.
+import ./design { Run }
+import ./framed { changes_between }
+import ./planner { Survey }
+import ./queues { Design, Queue }
+import ./search
+
+// The designs share the effort that one gets alone, though a longer queue than this takes more.
+const most_shares = 30
+
+// A design of up to this many patches is always searched in full.
+const small_design = 10
+
+pub type Way = List<Run> where it.size > 0
+
+// `is_complete` means that no other order of the design could save the queue a change.
+pub data Ways { all: List<Way>, is_complete: Bool }
+
+// Adds a way, unless an earlier one is as good wherever it's sewn.
+fn Ways.add(edit self, way: Way) {
+  (first, last) = (way[0].color, way[way.size - 1].color)
+  if @all.all(other => changes_between(first, other, last) >= way.size) { @all.push(way) }
+}
+
+fn colors_of_others(queue: Queue, listed: Size) -> Set<Text> {
+  var colors = Set<Text>()
+  for other, patches in queue.designs {
+    if other != listed { colors.extend(patches.map(patch => patch.color)) }
+  }
+
+  colors
+}
+
+// The colors that a design can begin with.
+fn bottom_colors(patches: Design, beneath: [List<Size>]) -> Set<Text> {
+  var colors = Set<Text>()
+  for index, patch in patches {
+    if beneath[index].is_empty() { colors.add(patch.color) }
+  }
+
+  colors
+}
+
+// The colors that it can end with.
+fn top_colors(patches: Design, beneath: [List<Size>]) -> Set<Text> {
+  covered = Set.of(beneath.flat_map(lower => lower))
+  var colors = Set<Text>()
+  for index, patch in patches {
+    if not covered.has(index) { colors.add(patch.color) }
+  }
+
+  colors
+}
+
+// The threads that a turn could be handed and use, and those that it could usefully hand on. Each
+// list starts with none, for when no thread is kept.
+type Handovers { before: List<Text?>, after: List<Text?> }
+
+fn Handovers.of(queue: Queue, listed: Size, beneath: [List<Size>]) -> Handovers {
+  bottom = bottom_colors(queue.designs[listed], beneath)
+  top = top_colors(queue.designs[listed], beneath)
+  var before: List<Text?> = [none], after: List<Text?> = [none]
+  if queue.needle is some(color) and bottom.has(color) { before.push(color) }
+
+  // They're sorted so that designs that can only try a few colors tend to try the same ones.
+  for color in colors_of_others(queue, listed).keys().sorted() {
+    if bottom.has(color) and color != queue.needle { before.push(color) }
+    if top.has(color) { after.push(color) }
+  }
+
+  Handovers { before, after }
+}
+
+fn Handovers.pairs(self) -> Int { @before.size * @after.size }
+
+// Drops colors until there are few enough pairs, but keeps one at each end.
+fn Handovers.limit_to(edit self, most_pairs: Int) {
+  while @pairs() > most_pairs and max(@before.size, @after.size) > 2 {
+    edit longer = if @before.size > @after.size { @before } else { @after }
+    _ = longer.pop()
+  }
+}
+
+// The first way is the design's own order, and what it gets alone comes next, so that those win a
+// tie.
+pub fn find(
+  queue: Queue,
+  listed: Size,
+  survey: Survey,
+  effort: Size = search.default_effort,
+) -> Ways {
+  proved require listed < queue.designs.size and survey.is_for(queue.designs[listed])
+
+  patches = queue.designs[listed]
+  wanted = Handovers.of(queue, listed, survey.beneath)
+  var tried = copy wanted, effort_each = search.default_effort
+  if patches.size > small_design {
+    share = effort / min(queue.designs.size, most_shares)
+    tried.limit_to(share / search.least_effort(patches, survey.beneath, survey.alone.runs.size))
+    effort_each = share / tried.pairs()
+  }
+
+  var ways = Ways { all: [survey.old_runs], is_complete: tried == wanted }
+  for before in tried.before {
+    for after in tried.after {
+      found = if before is none and after is none {
+        survey.alone
+      } else {
+        framed.fewest_between(patches, survey.beneath, before, after, effort_each)
+      }
+
+      ways.add(found.runs)
+      if not found.is_fewest { ways.is_complete = false }
+    }
+  }
+
+  ways
+}
