@@ -28,6 +28,7 @@ pub table BrokenRule | message: LogLine {
   no_more_changes    | "the new order needs more thread changes than the old one"
   wasted_threading   | "the new order threads the needle for nothing"
   fair_turns         | "the new order doesn't give each design one turn, as soon as --wait asks"
+  worse_than_alone   | "the new order needs more thread changes than planning each design alone"
 }
 
 pub fn Plan.checked(

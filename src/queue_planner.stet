@@ -1,0 +1,64 @@
+// Takes a queue through the searches for ways and turns, the shorter jumps and the checks.
+import ./design { thread_changes }
+import ./plan { BrokenRule }
+import ./planner { Survey }
+import ./queues { Queue }
+import ./regroup
+import ./schedules { Proposal, Schedule }
+import ./turns { Pick }
+import ./ways
+
+// `is_fewest` means that no order of turns and patches needs fewer thread changes.
+pub data Outcome { schedule: Schedule, is_fewest: Bool }
+
+pub spec fn are_for(surveys: [Survey], queue: Queue) -> Bool {
+  surveys.size == queue.designs.size
+    and every listed in 0..surveys.size { surveys[listed].is_for(queue.designs[listed]) }
+}
+
+// The changes in sewing, as listed, the plan that each design gets alone.
+fn changes_one_by_one(queue: Queue, surveys: [Survey]) -> Int {
+  var changes = 0, needle = queue.needle
+  for survey in surveys {
+    changes += thread_changes(survey.alone.runs, needle)
+    needle = survey.alone.runs.last()?.color
+  }
+
+  changes
+}
+
+pub fn reorder(queue: Queue, surveys: [Survey]) -> Outcome {
+  proved require are_for(surveys, queue)
+  claim if succeeds { result.schedule.queue == queue }
+  claim if succeeds {
+    result.schedule.changes <= changes_one_by_one(queue, surveys)
+  }
+
+  var all_ways = List<List<ways.Way>>(), has_every_way = true
+  for listed, survey in surveys {
+    found_ways = ways.find(queue, listed, survey)
+    if not found_ways.is_complete { has_every_way = false }
+    all_ways.push(found_ways.all)
+  }
+
+  found = turns.fewest_changes(all_ways, queue.needle, queue.wait)
+
+  // If no thread change is saved, starting from the old order keeps the jumps from getting longer.
+  picks = if found.changes < queue.old_changes() {
+    found.picks
+  } else {
+    List.filled_by(surveys.size, listed => Pick { listed, way: 0 })
+  }
+
+  proposals = picks.map(pick => {
+    survey = surveys[pick.listed]
+    way = all_ways[pick.listed][pick.way]
+    new_runs = regroup.shorten_jumps(queue.designs[pick.listed], survey.beneath, way)
+    Proposal { listed: pick.listed, old_runs: survey.old_runs, new_runs }
+  })
+
+  schedule = Schedule.checked(queue, proposals)
+  if schedule.changes > changes_one_by_one(queue, surveys) { fail BrokenRule.worse_than_alone }
+  is_fewest = has_every_way and found.is_complete and schedule.changes == found.changes
+  Outcome { schedule, is_fewest }
+}

@@ -1,0 +1,116 @@
+import ./lengths
+import ./queues { Design }
+import ./sketches {
+  Sketch, Thread, all_orders, count_changes, orders_where, queue_of, rectangle, scattered, sketched,
+}
+
+fn planned(queue: Queue) -> Outcome { reorder(queue, queue.designs.map(each => Survey.of(each))) }
+
+fn threadings(queue: Queue) -> List<Text> {
+  planned(queue).schedule.turns.map(turn => turn.plan.new_runs.map(run => run.color).join(""))
+}
+
+test "a design ends with the thread that the next one needs" {
+  expect threadings(queue_of(["r w", "rb"])) == ["wr", "rb"]
+}
+
+test "a turn takes a step more than its old order if that saves the queue a change" {
+  queue = queue_of(["xg", "r", "by"], wait: 0)
+  dots = [("r", 0), ("r", 2), ("g", 0), ("g", 1), ("b", 2), ("b", 3), ("r", 1), ("r", 3)]
+  var designs = copy queue.designs
+  designs[1] = dots.map(((color, x)) => rectangle(color, x, 0))
+  expect threadings(Queue { ..queue, designs }) == ["xg", "gbrgb", "by"]
+}
+
+// The fewest changes for these turns, found by trying every order of each design's patches after
+// every thread that could be in the needle.
+fn fewest_by_model(queue: Queue, listed_turns: [Size]) -> Int {
+  var fewest = Map.of_pairs([(queue.needle, 0)])
+  for listed in listed_turns {
+    patches = queue.designs[listed]
+    var next = Map<Text?, Int>()
+    for order in all_orders(patches) {
+      colors = order.map(index => patches[index].color)
+      for needle, so_far in fewest {
+        changes = so_far + Int(needle is not none and needle != colors[0]) + count_changes(colors)
+        edit best = next.get_or_insert(colors[colors.size - 1], changes)
+        best = min(best, changes)
+      }
+    }
+
+    fewest = next
+  }
+
+  fewest.values().min() else panic("a design's own order is always allowed")
+}
+
+fn compare_with_model(queue: Queue) {
+  Outcome { schedule, is_fewest } = planned(queue)
+  orders = orders_where(queue.designs.size, (done, next) => done.size <= next + queue.wait)
+  costs = orders.map(order => fewest_by_model(queue, order))
+  expect is_fewest and costs.min() == schedule.changes
+
+  // The first of the orders is the listed one.
+  if costs[0] == schedule.changes { expect schedule.turns.map(turn => turn.listed) == orders[0] }
+}
+
+type Sketches = List<Sketch> where 1 <= it.size <= 5
+type Wait = Int where 0 <= it <= 4
+
+test "a small queue gets the fewest changes, and only moves turns to save one" (
+  drawn: List<Sketches>,
+  thread: Thread?,
+  wait: Wait,
+) {
+  designs = drawn.first_items(4).map(each => Design(sketched(each)))
+  compare_with_model(Queue { designs, needle: thread.map(each => "{each.name}"), wait })
+}
+
+test "so does one whose designs are crowded" {
+  for seed in 0..300 {
+    designs = List.filled_by(3, at => Design(scattered(u64(3 * seed + at), 6, 3 + seed % 5, 4)))
+    needle: Text? = if seed % 2 == 0 { "color0" } else { none }
+    compare_with_model(Queue { designs, needle, wait: seed % 3 })
+  }
+}
+
+test "a queue that's too long to search in full still beats planning each design alone" {
+  designs = List.filled_by(20, seed => Design(scattered(u64(seed), 16, 6, 8)))
+  var colors: List<Text> = ["color0"]
+  for patches in designs {
+    colors.append(planner.reorder(patches).plan.new_runs.map(run => run.color))
+  }
+
+  queue = Queue { designs, needle: "color0", wait: 20 }
+  outcome = planned(queue)
+  expect changes_one_by_one(queue, designs.map(each => Survey.of(each))) == count_changes(colors)
+  expect not outcome.is_fewest and outcome.schedule.changes + 10 < count_changes(colors)
+}
+
+test "a queue of one design, with an empty needle, gets the plan that it gets alone" (
+  first: Sketch,
+  rest: List<Sketch>,
+) {
+  patches = sketched([first] + rest)
+  outcome = planned(Queue { designs: [patches], needle: none, wait: 0 })
+  expect outcome.schedule.turns[0].plan == planner.reorder(patches).plan
+}
+
+test "a queue that saves no thread change has no longer jumps than the old order" {
+  for seed in 0..30 {
+    designs = List.filled_by(3, at => Design(scattered(u64(3 * seed + at), 20, 3, 8)))
+    queue = Queue { designs, needle: "color1", wait: 3 }
+
+    // The first schedule's order has no changes left to save.
+    sewn = planned(queue).schedule.turns.map(turn => {
+      Design(design.sewing_order(turn.plan.new_runs).map(index => turn.plan.patches[index]))
+    })
+
+    again = planned(Queue { ..queue, designs: sewn }).schedule
+    expect again.changes == again.queue.old_changes()
+    for turn in again.turns {
+      expect lengths.total_length(turn.plan.patches, turn.plan.new_runs)
+        <= lengths.total_length(turn.plan.patches, turn.plan.old_runs)
+    }
+  }
+}
