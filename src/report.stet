@@ -1,8 +1,8 @@
 // Writes what the class reads. The claims say that it describes the plan.
 import unicode
-import ./design { Patch, Run, thread_changes }
+import ./design { Patch, Run }
 import ./drawing
-import ./figures { Figures, changes_from }
+import ./figures { Figures }
 import ./lengths
 import ./picture { Finished }
 import ./plan { Plan }
@@ -37,7 +37,7 @@ fn threading(needle: Str?, color: Str) -> Text {
   if threaded == color { "Keep {color} in the needle" } else { "Change to {color}" }
 }
 
-fn instructions(plan: Plan) -> Text {
+pub fn instructions(plan: Plan) -> Text {
   claim result == steps(plan.patches, plan.new_runs, plan.needle)
 
   var text = ""
@@ -63,20 +63,12 @@ fn instructions(plan: Plan) -> Text {
 
 fn in_cells(length: Int) -> Text { (F64(length) / F64(lengths.units_per_cell)).to_fixed(1) }
 
-fn comparison_rows(plan: Plan) -> List<List<Text>> {
+fn comparison_rows(before: Figures, after: Figures) -> List<List<Text>> {
   claim result.size == 4 and result[0] == ["", "Old order", "New order"]
-  claim any before: Figures {
-    any after: Figures {
-      before.describe(plan.patches, plan.old_runs, plan.needle)
-        and after.describe(plan.patches, plan.new_runs, plan.needle)
-        and result[1] == ["Thread changes", "{before.changes}", "{after.changes}"]
-        and result[2] == ["Jumps", "{before.jumps}", "{after.jumps}"]
-        and result[3] == ["Jump length, in cells", in_cells(before.length), in_cells(after.length)]
-    }
-  }
+  claim result[1] == ["Thread changes", "{before.changes}", "{after.changes}"]
+    and result[2] == ["Jumps", "{before.jumps}", "{after.jumps}"]
+    and result[3] == ["Jump length, in cells", in_cells(before.length), in_cells(after.length)]
 
-  before = Figures.of(plan.patches, plan.old_runs, plan.needle)
-  after = Figures.of(plan.patches, plan.new_runs, plan.needle)
   [
     ["", "Old order", "New order"],
     ["Thread changes", "{before.changes}", "{after.changes}"],
@@ -85,33 +77,23 @@ fn comparison_rows(plan: Plan) -> List<List<Text>> {
   ]
 }
 
-fn comparison(plan: Plan) -> Text {
-  unicode.format_table(comparison_rows(plan), [:left, :right, :right])
+fn comparison(before: Figures, after: Figures) -> Text {
+  unicode.format_table(comparison_rows(before, after), [:left, :right, :right])
 }
 
-spec fn changes_saved(plan: Plan) -> Int {
-  changes_from(plan.needle, plan.patches, plan.old_runs.flat_map(run => run.patches))
-    - changes_from(plan.needle, plan.patches, plan.new_runs.flat_map(run => run.patches))
-}
-
-fn verdict(outcome: Outcome) -> Text {
-  spec count = changes_saved(outcome.plan)
-  claim count >= 0
+fn verdict(saved: Int, is_fewest: Bool) -> Text {
+  proved require saved >= 0
   claim result
     == "The new order saves ".bytes
-      + decimal_with_commas(count)
-      + (if count == 1 { " thread change. " } else { " thread changes. " }).bytes
-      + (if outcome.is_fewest {
+      + decimal_with_commas(saved)
+      + (if saved == 1 { " thread change. " } else { " thread changes. " }).bytes
+      + (if is_fewest {
         "No order needs fewer.\n"
       } else {
         "There were too many orders to try them all.\n"
       }).bytes
 
-  proof figures.each_run_is_a_change(outcome.plan.patches, outcome.plan.old_runs)
-  proof figures.each_run_is_a_change(outcome.plan.patches, outcome.plan.new_runs)
-  plan = outcome.plan
-  saved = thread_changes(plan.old_runs, plan.needle) - thread_changes(plan.new_runs, plan.needle)
-  ending = if outcome.is_fewest {
+  ending = if is_fewest {
     "No order needs fewer."
   } else {
     "There were too many orders to try them all."
@@ -120,10 +102,27 @@ fn verdict(outcome: Outcome) -> Text {
   "The new order saves {saved.with_noun("thread change")}. {ending}\n"
 }
 
-fn likeness(finished: Finished) -> Text {
+pub fn matching_cells(finished: Finished) -> Int {
   differences = picture.count_differences(finished.old_picture, finished.new_picture)
   if differences > 0 { panic("the pictures of a Plan are proved to match") }
-  "The finished pictures match cell for cell ({finished.new_picture.size.with_noun("cell")}).\n"
+  finished.new_picture.size
+}
+
+fn likeness(cells: Int) -> Text {
+  "The finished pictures match cell for cell ({cells.with_noun("cell")}).\n"
+}
+
+// The table and the two closing lines.
+pub fn summary(before: Figures, after: Figures, is_fewest: Bool, cells: Int) -> Text {
+  proved require 0 <= after.changes <= before.changes
+  claim result
+    == comparison(before, after)
+      + "\n"
+      + verdict(before.changes - after.changes, is_fewest)
+      + likeness(cells)
+
+  saved = before.changes - after.changes
+  "{comparison(before, after)}\n{verdict(saved, is_fewest)}{likeness(cells)}"
 }
 
 pub fn write(outcome: Outcome) -> Text {
@@ -133,13 +132,17 @@ pub fn write(outcome: Outcome) -> Text {
       + "\n"
       + drawing.draw(picture.finish(outcome.plan))
       + "\n"
-      + comparison(outcome.plan)
-      + "\n"
-      + verdict(outcome)
-      + likeness(picture.finish(outcome.plan))
+      + summary(
+        Figures.of(outcome.plan.patches, outcome.plan.old_runs, outcome.plan.needle),
+        Figures.of(outcome.plan.patches, outcome.plan.new_runs, outcome.plan.needle),
+        outcome.is_fewest,
+        matching_cells(picture.finish(outcome.plan)),
+      )
 
   plan = outcome.plan
   finished = picture.finish(plan)
-  summary = verdict(outcome) + likeness(finished)
-  [instructions(plan), drawing.draw(finished), comparison(plan), summary].join("\n")
+  before = Figures.of(plan.patches, plan.old_runs, plan.needle)
+  after = Figures.of(plan.patches, plan.new_runs, plan.needle)
+  ending = summary(before, after, outcome.is_fewest, matching_cells(finished))
+  [instructions(plan), drawing.draw(finished), ending].join("\n")
 }
