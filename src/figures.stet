@@ -66,6 +66,11 @@ pub fn Figures.of(patches: [Patch], runs: [Run], needle: Text? = none) -> Figure
   }
 }
 
+pub fn Figures.add_jumps(edit self, more: Figures) {
+  @jumps += more.jumps
+  @length += more.length
+}
+
 proof fn one_color_adds_one_change(patches: [Patch], done: [Size], more: [Size]) {
   require more.size > 0, every index in more { same_color(patches, index, more[0]) }
   require done.size == 0 or not same_color(patches, done[done.size - 1], more[0])

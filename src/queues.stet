@@ -56,6 +56,7 @@ pub spec fn Queue.needle_after(self, turns: [Sewing], count: Int) -> Text? {
 // The changes in the first `count` turns, including those between them.
 pub spec fn Queue.changes_after(self, turns: [Sewing], count: Int) -> Int {
   decreases count
+  claim result >= 0
 
   turn = turns.get(count - 1) else return 0
   @changes_after(turns, count - 1)

@@ -1,0 +1,68 @@
+// Writes the report on a queue: each turn as for a design alone, and then one summary.
+import ./drawing
+import ./figures { Figures, jumps_in }
+import ./lengths { jump_length }
+import ./picture
+import ./plan { Plan }
+import ./queue_planner { Outcome }
+import ./report
+import ./schedules { Schedule, Turn, as_sewn }
+
+fn section(number: Int, name: Str, plan: Plan) -> Text {
+  "Turn {number}: {name}\n{report.instructions(plan)}\n{drawing.draw(picture.finish(plan))}\n"
+}
+
+fn sections(turns: [Turn], names: [Text]) -> List<Text> {
+  proved require every turn in turns { turn.listed < names.size }
+  claim result.size == turns.size and every place in 0..turns.size {
+    result[place] == section(place + 1, names[turns[place].listed], turns[place].plan)
+  }
+
+  var texts = List<Text>()
+  for place, turn in turns {
+    texts.push(section(place + 1, names[turn.listed], turn.plan))
+  }
+
+  texts
+}
+
+data Totals { before: Figures, after: Figures, cells: Int }
+
+// Moving from one cloth to the next isn't a jump, so the jumps are just those within each turn.
+fn Totals.of(schedule: Schedule) -> Totals {
+  spec queue = schedule.queue
+  spec turns = schedule.turns
+  claim result.before.changes == queue.changes_for(queue.old_order())
+  claim result.after.changes == queue.changes_for(as_sewn(turns))
+  claim result.before.jumps == turns.sum(turn => {
+    jumps_in(turn.plan.patches, turn.plan.old_runs.flat_map(run => run.patches))
+  })
+
+  claim result.after.jumps == turns.sum(turn => {
+    jumps_in(turn.plan.patches, turn.plan.new_runs.flat_map(run => run.patches))
+  })
+
+  claim result.before.length
+    == turns.sum(turn => jump_length(turn.plan.patches, turn.plan.old_runs))
+  claim result.after.length == turns.sum(turn => jump_length(turn.plan.patches, turn.plan.new_runs))
+
+  var before = Figures { changes: schedule.queue.old_changes(), jumps: 0, length: 0 }
+  var after = Figures { changes: schedule.changes, jumps: 0, length: 0 }, cells = 0
+  for turn in schedule.turns {
+    plan = turn.plan
+    before.add_jumps(Figures.of(plan.patches, plan.old_runs))
+    after.add_jumps(Figures.of(plan.patches, plan.new_runs))
+    cells += report.matching_cells(picture.finish(plan))
+  }
+
+  Totals { before, after, cells }
+}
+
+// `names` has each design's name, as the designs are listed.
+pub fn write(outcome: Outcome, names: [Text]) -> Text {
+  proved require names.size == outcome.schedule.queue.designs.size
+
+  totals = Totals.of(outcome.schedule)
+  sections(outcome.schedule.turns, names).join("")
+    + report.summary(totals.before, totals.after, outcome.is_fewest, totals.cells)
+}
