@@ -1,49 +1,108 @@
-// rethread DESIGN
+// rethread [--needle COLOR] [--wait N] DESIGN...
 import cli
 import glue
 import io
 import system
 import tasks
-import ./design { Patch }
-import ./design_file
+import ./design_file { Palette }
 import ./plan
-import ./planner
+import ./planner { Survey }
+import ./queue_planner
+import ./queue_report
+import ./queues { Design, Queue }
 import ./report
 
-// Orders an embroidery design's patches so that the thread is changed less often.
+// Orders embroidery designs and their patches so that the thread is changed less often.
 data Options {
-  design: cli.FileOrDash,  // the design file, or - for standard input
+  needle: Color?,  // the color that's already threaded
+  wait: Places?,   // sew no design more than N places later than it's listed
+  designs: Files,  // a design file for each turn, or - for standard input
 }
 
-Options is cli.Cli { design as "DESIGN" }
+Options is cli.Cli {
+  needle as "--needle COLOR", wait as "--wait N", designs as "DESIGN"
+}
+
+type Color = Text where design_file.is_color(it), "has to be a color that a design could name"
+type Places = Text where parse_places(it) is not none, "has to be a whole number from 0 up"
+type Files = List<cli.FileOrDash> where it.size > 0
+
+// No queue has this many places.
+const no_limit: Size = 1 << 56
+
+fn parse_places(text: Str) -> Size? {
+  digits = text.trim_prefix("+")
+  if digits.is_empty() or not digits.bytes.all(byte => byte.is_digit()) { return none }
+  places = digits.to_int() else return no_limit
+  Size.of(places) else no_limit
+}
 
 type Failure { exit_code: u8, message: Text }
 
-fn read_design(file: cli.FileOrDash) -> List<Patch> {
+// `label` goes before a message about a mistake. One about reading already names the file.
+fn read_design(file: cli.FileOrDash, label: Str, edit palette: Palette) -> Design {
   bytes = io.reader_or_stdin(file.path()).read_all() catch e {
     fail Failure { exit_code: 2, message: "{e}" }
   }
 
-  text = bytes.utf8() else fail Failure { exit_code: 1, message: "the design isn't UTF-8 text" }
-  var palette = design_file.Palette.new()
+  text = bytes.utf8()
+    else fail Failure { exit_code: 1, message: "{label}the design isn't UTF-8 text" }
   patches = design_file.parse(text, edit palette) catch e {
-    fail Failure { exit_code: 1, message: "line {e.line_number}: {e.problem.message}" }
+    fail Failure { exit_code: 1, message: "{label}line {e.line_number}: {e.problem.message}" }
   }
 
   if patches.is_empty() {
-    fail Failure { exit_code: 1, message: "the design has no patches" }
+    fail Failure { exit_code: 1, message: "{label}the design has no patches" }
   }
 
   patches
 }
 
-// Apart from help on the arguments, there's no other way to standard output.
-claim never uses Stdout except [run, cli.read, cli.report]
+fn read_alone(file: cli.FileOrDash) -> Design {
+  var palette = Palette.new()
+  read_design(file, "", edit palette)
+}
 
-fn run(options: Options) {
+fn read_queue(options: Options) -> Queue {
+  var palette = Palette.new()
+  designs = options.designs.map(file => read_design(file, "{file.text()}: ", edit palette))
+
+  // The needle comes last, so that it takes the designs' spelling.
+  needle = options.needle.map(color => palette.color_for(color))
+  wait = options.wait.map(places => parse_places(places) else panic("Places checks this"))
+  Queue { designs, needle, wait: wait else no_limit }
+}
+
+// Gives the failures of planning their message and exit code.
+fn planning<T>(
+  label: Str,
+  step: fn() -> T fails glue.LibraryError | tasks.StopReport | planner.ImpossibleOverlaps | plan.BrokenRule,
+) -> T {
+  step() catch e {
+    message: Text = match e {
+      glue.LibraryError(error) => "the old Python module failed: {error.message}"
+      tasks.StopReport(_) => "the old Python module stopped, or gave an answer of the wrong type"
+      planner.ImpossibleOverlaps(_) => "the old Python module's overlaps don't fit the design"
+      plan.BrokenRule(rule) => "{rule.message}"
+    }
+
+    fail Failure { exit_code: 3, message: "{label}{message}" }
+  }
+}
+
+fn print(bytes: [u8]) {
+  io.write_stdout(bytes) catch e {
+    fail Failure { exit_code: 2, message: "the output is incomplete: {e}" }
+  }
+}
+
+// Apart from help on the arguments, there's no other way to standard output.
+claim never uses Stdout except [run_alone, run_queue, cli.read, cli.report]
+
+fn run_alone(file: cli.FileOrDash) {
   // It prints nothing but the report on the design that it read, and prints that once.
   claim before io.write_stdout(text) {
-    any read_design(_) returned patches {
+    any read_alone(_) returned patches {
       any planner.reorder(given) returned outcome {
         given == patches and text == report.write(outcome)
       }
@@ -55,25 +114,54 @@ fn run(options: Options) {
     io.write_stdout.calls.size == 1 and io.write_stdout never failed
   }
 
-  patches = read_design(options.design)
-  outcome = planner.reorder(patches) catch e {
-    message: Text = match e {
-      glue.LibraryError(error) => "the old Python module failed: {error.message}"
-      tasks.StopReport(_) => "the old Python module stopped, or gave an answer of the wrong type"
-      planner.ImpossibleOverlaps(_) => "the old Python module's overlaps don't fit the design"
-      plan.BrokenRule(rule) => "{rule.message}"
-    }
+  patches = read_alone(file)
+  print(report.write(planning("", () => planner.reorder(patches))))
+}
 
-    fail Failure { exit_code: 3, message }
+// A file's name is printed as it was typed, even if that isn't UTF-8.
+fn queue_output(outcome: queue_planner.Outcome, files: Files) -> List<u8> {
+  system.raw_name_bytes(queue_report.write(outcome, files.map(file => "{file.text()}")))
+}
+
+fn run_queue(options: Options) {
+  // It prints nothing but the report on the queue that it read, and prints that once.
+  claim before io.write_stdout(text) {
+    any read_queue(_) returned queue {
+      any queue_planner.reorder(given, _) returned outcome {
+        given == queue and text == queue_output(outcome, options.designs)
+      }
+    }
   }
 
-  io.write_stdout(report.write(outcome)) catch e {
-    fail Failure { exit_code: 2, message: "the output is incomplete: {e}" }
+  claim never uses Stdout except [io.write_stdout]
+  claim if succeeds {
+    io.write_stdout.calls.size == 1 and io.write_stdout never failed
+  }
+
+  queue = read_queue(options)
+  var surveys = List<Survey>()
+  for listed, patches in queue.designs {
+    surveys.push(planning("{options.designs[listed].text()}: ", () => Survey.of(patches)))
+  }
+
+  outcome = planning("", () => queue_planner.reorder(queue, surveys))
+  print(queue_output(outcome, options.designs))
+}
+
+fn run(options: Options) {
+  if options.designs is [file] and options.needle is none and options.wait is none {
+    run_alone(file)
+  } else {
+    run_queue(options)
   }
 }
 
 fn main() -> u8 {
   options = cli.read<Options>("rethread") catch e { return cli.report(e) }
+  if options.designs.count(design => design.file() is none) > 1 {
+    return cli.report(cli.invalid("rethread", "- can only be listed once"))
+  }
+
   run(options) catch failure {
     return io.report(failure.exit_code, "rethread: {system.unquoted_line(failure.message)}")
   }

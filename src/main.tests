@@ -1,5 +1,5 @@
 // These tests run the real main on a simulated machine.
-import server/scenarios { CommandResult, run_command }
+import server/scenarios { CommandResult, run_command, write_file }
 import ./old_module { OldModule }
 
 const flags = """
@@ -93,5 +93,63 @@ test "a patch isn't lost in a comment whose line ends with a lone CR" with scena
     mixed = "patch a red at 0 0\n#\n// From another file\rpatch b blue at 2 0\r#\r"
     expect run_command("-", input: mixed)
       == refusal(1, "line 3: a line has to end with LF or CR LF, and not another kind of break")
+  })
+}
+
+test "either option makes a queue of one design" with scenarios {
+  with_tool(() => {
+    as_queue = CommandResult { stdout: "Turn 1: flags.txt\n{flags_report}" }
+    for places in ["0", "+3", "007", "9223372036854775807", "99999999999999999999"] {
+      expect run_command("--wait {places} flags.txt") == as_queue
+    }
+
+    expect run_command("--needle RED ./flags.txt").stdout
+      .starts_with("Turn 1: ./flags.txt\n1. Keep red")
+    expect run_command("--needle=-x flags.txt").stdout
+      .starts_with("Turn 1: flags.txt\n1. Change to red")
+  })
+}
+
+test "wrong arguments for a queue are refused" with scenarios {
+  with_tool(() => {
+    waits = ["--wait -1", "--wait 1.5", "--wait two", "--wait=", "--wait -99999999999999999999"]
+    for wrong in waits[..] + ["--needle=", "--needle a//b", "--needle r\x07d", "- -"] {
+      result = run_command("{wrong} flags.txt", input: flags)
+      expect (result.exit_code, result.stdout) == (2, "")
+    }
+
+    expect run_command("--needle red").exit_code == 2
+  })
+}
+
+test "a queue stops at its first bad design, and names it" with scenarios {
+  with_tool(() => {
+    write_file("empty", "")
+    expect run_command("flags.txt x empty") == refusal(2, "\"x\": no such file or folder")
+    expect run_command("flags.txt empty x") == refusal(1, "empty: the design has no patches")
+    expect run_command("- x", input: [0xff]) == refusal(1, "-: the design isn't UTF-8 text")
+    expect run_command("--wait 0 -", input: "\npatch a")
+      == refusal(1, "-: line 2: expected `patch NAME COLOR at X Y`")
+  })
+}
+
+test "a queue prints nothing if Python's answer for one design is wrong" with scenarios {
+  with_tool(() => {
+    OldModule.find_overlaps.answer_next([[], [0], [1]])
+    expect run_command("flags.txt flags.txt")
+      == refusal(3, "flags.txt: the old Python module's overlaps don't fit the design")
+
+    OldModule.find_overlaps.answer_next([[], [], []])
+    sandwich = "patch a red at 0 0\n#\npatch b blue at 0 0\n#\npatch c red at 0 0\n#"
+    expect run_command("- flags.txt", input: sandwich)
+      == refusal(3, "the new order swaps two patches that overlap")
+  })
+}
+
+test "a thread is spelled as in the first design that's listed with it" with scenarios {
+  with_tool(() => {
+    write_file("a", "patch a red at 0 0\n#\npatch b Weiß at 0 0\n#")
+    write_file("b", "patch a WEISS at 0 0\n#\npatch b red at 0 0\n#")
+    expect run_command("--needle weiss a b").stdout.starts_with("Turn 1: b\n1. Keep weiß in the")
   })
 }

@@ -60,7 +60,7 @@ fn Totals.of(schedule: Schedule) -> Totals {
 
 // `names` has each design's name, as the designs are listed.
 pub fn write(outcome: Outcome, names: [Text]) -> Text {
-  proved require names.size == outcome.schedule.queue.designs.size
+  require names.size == outcome.schedule.queue.designs.size
 
   totals = Totals.of(outcome.schedule)
   sections(outcome.schedule.turns, names).join("")
