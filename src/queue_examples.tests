@@ -1,0 +1,280 @@
+// The examples from the request for queues, run through the real main.
+import server/scenarios { CommandResult, run_command, write_file }
+import ./main
+
+const heart_and_moon = "patch heart red at 0 0\n  ##\npatch moon white at 3 0\n  ##\n"
+
+const target = """
+  patch ground red at 0 0
+    #####
+  patch ring white at 1 0
+    ###
+  patch bar red at 2 0
+    #
+    #
+    #
+  patch foot red at 2 1
+    ##
+
+  """
+
+fn dot_on(ground: Str, dot: Str) -> Text {
+  "patch ground {ground} at 0 0\n  ###\npatch dot {dot} at 1 0\n  #\n"
+}
+
+fn with_tool(scene: fn()) { scenarios.run(main.main, autostart: false, scene) }
+
+test "one pupil's last thread is the next one's first" with scenarios {
+  stdout = """
+    Turn 1: ann.txt
+    1. Thread the needle with white, and sew:
+         moon (patch 2), starting at 3 0
+    2. Change to red, and sew:
+         heart (patch 1), starting at 0 0
+
+    Old order    New order
+    r r . w w    r r . w w
+    Key: r = red, w = white
+
+    Turn 2: ben.txt
+    1. Keep red in the needle, and sew:
+         ground (patch 1), starting at 0 0
+    2. Change to blue, and sew:
+         dot (patch 2), starting at 1 0
+
+    Old order    New order
+    r b r        r b r
+    Key: r = red, b = blue
+
+                           Old order  New order
+    Thread changes                 3          2
+    Jumps                          0          0
+    Jump length, in cells        0.0        0.0
+
+    The new order saves 1 thread change. No order needs fewer.
+    The finished pictures match cell for cell (7 cells).
+
+    """
+
+  with_tool(() => {
+    write_file("ann.txt", heart_and_moon)
+    write_file("ben.txt", dot_on("RED", "blue"))
+    expect run_command("ann.txt ben.txt") == CommandResult { stdout }
+  })
+}
+
+test "turns move as far as they like without --wait" with scenarios {
+  stdout = """
+    Turn 1: -
+    1. Thread the needle with blue, and sew:
+         ground (patch 1), starting at 0 0
+    2. Change to red, and sew:
+         dot (patch 2), starting at 1 0
+
+    Old order    New order
+    b r b        b r b
+    Key: b = blue, r = red
+
+    Turn 2: cat.txt
+    1. Keep red in the needle, and sew:
+         ground (patch 1), starting at 0 0
+    2. Change to white, and sew:
+         dot (patch 2), starting at 1 0
+
+    Old order    New order
+    r w r        r w r
+    Key: r = red, w = white
+
+    Turn 3: ann.txt
+    1. Keep white in the needle, and sew:
+         ground (patch 1), starting at 0 0
+    2. Change to green, and sew:
+         dot (patch 2), starting at 1 0
+
+    Old order    New order
+    w g w        w g w
+    Key: w = white, g = green
+
+    Turn 4: ben.txt
+    1. Keep green in the needle, and sew:
+         ground (patch 1), starting at 0 0
+    2. Change to gold, and sew:
+         dot (patch 2), starting at 1 0
+
+    Old order    New order
+    g o g        g o g
+    Key: g = green, o = gold
+
+                           Old order  New order
+    Thread changes                 6          4
+    Jumps                          0          0
+    Jump length, in cells        0.0        0.0
+
+    The new order saves 2 thread changes. No order needs fewer.
+    The finished pictures match cell for cell (12 cells).
+
+    """
+
+  with_tool(() => {
+    write_file("ann.txt", dot_on("white", "green"))
+    write_file("ben.txt", dot_on("green", "gold"))
+    write_file("cat.txt", dot_on("red", "white"))
+    expect run_command("ann.txt ben.txt cat.txt -", input: dot_on("blue", "red"))
+      == CommandResult { stdout }
+  })
+}
+
+test "--wait limits how late a turn comes" with scenarios {
+  stdout = """
+    Turn 1: ann.txt
+    1. Thread the needle with white, and sew:
+         ground (patch 1), starting at 0 0
+    2. Change to green, and sew:
+         dot (patch 2), starting at 1 0
+
+    Old order    New order
+    w g w        w g w
+    Key: w = white, g = green
+
+    Turn 2: dev.txt
+    1. Keep green in the needle, and sew:
+         ground (patch 1), starting at 0 0
+    2. Change to pink, and sew:
+         dot (patch 2), starting at 1 0
+
+    Old order    New order
+    g p g        g p g
+    Key: g = green, p = pink
+
+    Turn 3: ben.txt
+    1. Change to blue, and sew:
+         ground (patch 1), starting at 0 0
+    2. Change to red, and sew:
+         dot (patch 2), starting at 1 0
+
+    Old order    New order
+    b r b        b r b
+    Key: b = blue, r = red
+
+    Turn 4: cat.txt
+    1. Keep red in the needle, and sew:
+         ground (patch 1), starting at 0 0
+    2. Change to white, and sew:
+         dot (patch 2), starting at 1 0
+
+    Old order    New order
+    r w r        r w r
+    Key: r = red, w = white
+
+                           Old order  New order
+    Thread changes                 6          5
+    Jumps                          0          0
+    Jump length, in cells        0.0        0.0
+
+    The new order saves 1 thread change. No order needs fewer.
+    The finished pictures match cell for cell (12 cells).
+
+    """
+
+  with_tool(() => {
+    write_file("ann.txt", dot_on("white", "green"))
+    write_file("ben.txt", dot_on("blue", "red"))
+    write_file("cat.txt", dot_on("red", "white"))
+    write_file("dev.txt", dot_on("green", "pink"))
+    expect run_command("--wait 1 ann.txt ben.txt cat.txt dev.txt") == CommandResult { stdout }
+  })
+}
+
+test "one design starts with what's in the needle" with scenarios {
+  stdout = """
+    Turn 1: ann.txt
+    1. Keep white in the needle, and sew:
+         moon (patch 2), starting at 3 0
+    2. Change to red, and sew:
+         heart (patch 1), starting at 0 0
+
+    Old order    New order
+    r r . w w    r r . w w
+    Key: r = red, w = white
+
+                           Old order  New order
+    Thread changes                 2          1
+    Jumps                          0          0
+    Jump length, in cells        0.0        0.0
+
+    The new order saves 1 thread change. No order needs fewer.
+    The finished pictures match cell for cell (4 cells).
+
+    """
+
+  with_tool(() => {
+    write_file("ann.txt", heart_and_moon)
+    expect run_command("--needle WHITE ann.txt") == CommandResult { stdout }
+  })
+}
+
+test "a file that's listed twice gets two turns" with scenarios {
+  stdout = """
+    Turn 1: target.txt
+    1. Change to red, and sew:
+         ground (patch 1), starting at 0 0
+    2. Change to white, and sew:
+         ring (patch 2), starting at 1 0
+    3. Change to red, and sew:
+         bar (patch 3), starting at 2 0
+         foot (patch 4), starting at 2 1
+
+    Old order    New order
+    r w r w r    r w r w r
+    . . r r .    . . r r .
+    . . r . .    . . r . .
+    Key: r = red, w = white
+
+    Turn 2: target.txt
+    1. Keep red in the needle, and sew:
+         ground (patch 1), starting at 0 0
+    2. Change to white, and sew:
+         ring (patch 2), starting at 1 0
+    3. Change to red, and sew:
+         bar (patch 3), starting at 2 0
+         foot (patch 4), starting at 2 1
+
+    Old order    New order
+    r w r w r    r w r w r
+    . . r r .    . . r r .
+    . . r . .    . . r . .
+    Key: r = red, w = white
+
+                           Old order  New order
+    Thread changes                 5          5
+    Jumps                          2          2
+    Jump length, in cells        2.0        2.0
+
+    The new order saves 0 thread changes. No order needs fewer.
+    The finished pictures match cell for cell (16 cells).
+
+    """
+
+  with_tool(() => {
+    write_file("target.txt", target)
+    expect run_command("--needle navy target.txt target.txt") == CommandResult { stdout }
+  })
+}
+
+test "the first of two mistaken designs is named" with scenarios {
+  stderr =
+    "rethread: ben.txt: line 2: expected a `patch` line, or a row that has only # and . in it\n"
+  with_tool(() => {
+    write_file("ann.txt", heart_and_moon)
+    write_file("ben.txt", "patch sun gold at 0 0\n  #x\n")
+    write_file("cat.txt", "")
+    expect run_command("ann.txt ben.txt cat.txt") == CommandResult { exit_code: 1, stderr }
+  })
+}
+
+test "standard input can't have two turns" with scenarios {
+  stderr = "rethread: - can only be listed once (see --help)\n"
+  with_tool(() => {
+    expect run_command("- -", input: heart_and_moon) == CommandResult { exit_code: 2, stderr }
+  })
+}
