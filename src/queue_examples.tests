@@ -261,6 +261,45 @@ test "a file that's listed twice gets two turns" with scenarios {
   })
 }
 
+test "--wait 0 keeps the listed turns" with scenarios {
+  stdout = """
+    Turn 1: ann.txt
+    1. Thread the needle with white, and sew:
+         ground (patch 1), starting at 0 0
+    2. Change to green, and sew:
+         dot (patch 2), starting at 1 0
+
+    Old order    New order
+    w g w        w g w
+    Key: w = white, g = green
+
+    Turn 2: ben.txt
+    1. Change to red, and sew:
+         ground (patch 1), starting at 0 0
+    2. Change to white, and sew:
+         dot (patch 2), starting at 1 0
+
+    Old order    New order
+    r w r        r w r
+    Key: r = red, w = white
+
+                           Old order  New order
+    Thread changes                 3          3
+    Jumps                          0          0
+    Jump length, in cells        0.0        0.0
+
+    The new order saves 0 thread changes. No order needs fewer.
+    The finished pictures match cell for cell (6 cells).
+
+    """
+
+  with_tool(() => {
+    write_file("ann.txt", dot_on("white", "green"))
+    write_file("ben.txt", dot_on("red", "white"))
+    expect run_command("--wait 0 ann.txt ben.txt") == CommandResult { stdout }
+  })
+}
+
 test "the first of two mistaken designs is named" with scenarios {
   stderr =
     "rethread: ben.txt: line 2: expected a `patch` line, or a row that has only # and . in it\n"

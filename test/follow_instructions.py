@@ -4,6 +4,7 @@ import math
 import os
 import random
 import re
+import resource
 import subprocess
 from itertools import groupby
 from pathlib import Path
@@ -67,18 +68,16 @@ def jump_length(patches, order):
     return sum(round(math.dist(first[2][-1], second[2][0]), 2) for first, second in pairs)
 
 
-def check(text):
-    """Returns the old and the new number of thread changes."""
-    Path("design.txt").write_text(text)
-    output = subprocess.check_output([os.environ["PROGRAM"], "design.txt"], text=True)
-    patches = read_patches(text)
-    instructions, *drawings, table, summary = output.split("\n\n")
-
+def follow_turn(patches, section, needle):
+    """Sews one design from the instructions and drawings in `section`, and returns its order."""
+    instructions, drawings = section.split("\n\n", 1)
     threads, order = [], []
     for line in instructions.splitlines():
-        if step := re.fullmatch(r"(\d+)\. (?:Thread the needle with|Change to) (\S+), and sew:", line):
-            threads.append(step[2])
-            assert int(step[1]) == len(threads), line
+        if step := re.fullmatch(r"(\d+)\. (Thread the needle with|Change to|Keep) (\S+)( in the needle)?, and sew:", line):
+            action = "Thread the needle with" if needle is None else "Keep" if needle == step[3] else "Change to"
+            needle = step[3]
+            threads.append(needle)
+            assert (int(step[1]), step[2], bool(step[4])) == (len(threads), action, action == "Keep"), line
         else:
             sew = re.fullmatch(r" +(\S+) \(patch (\d+)\), starting at (\S+) (\S+)", line)
             order.append(int(sew[2]) - 1)
@@ -90,23 +89,85 @@ def check(text):
     assert threads == [color for color, _ in groupby(patches[index][1] for index in order)]
     cloth = layers(patches, order)
     assert cloth == layers(patches, own_order)
-    assert f"match cell for cell ({len(cloth):,} cells)" in summary
-    check_drawings("\n\n".join(drawings), {cell: patches[stack[-1]][1] for cell, stack in cloth.items()})
+    check_drawings(drawings, {cell: patches[stack[-1]][1] for cell, stack in cloth.items()})
+    return order
 
-    old = sum(first[1] != second[1] for first, second in zip(patches, patches[1:]))
-    new = len(threads) - 1
-    assert new <= old
+
+def count_changes(turns, needle=None):
+    """`turns` has the patches and their order for each turn."""
+    colors = [needle] * bool(needle) + [patches[index][1] for patches, order in turns for index in order]
+    return len(list(groupby(colors))) - 1
+
+
+def check_totals(output, designs, new_turns, needle=None):
+    """Returns the old and the new number of thread changes."""
+    table, summary = output.split("\n\n")[-2:]
+    both = [(patches, range(len(patches))) for patches in designs], new_turns
+    assert f"match cell for cell ({sum(len(layers(*turn)) for turn in new_turns):,} cells)" in summary
+
+    old, new = (count_changes(turns, needle) for turns in both)
+    assert new <= old and new == output.count(". Change to ")
     assert summary.startswith(f"The new order saves {old - new:,} thread change")
     assert re.search(rf"^Thread changes +{old} +{new}$", table, re.M)
-    assert re.search(rf"^Jumps +{len(order) - 1 - old} +{len(order) - 1 - new}$", table, re.M)
-    old_length, new_length = map(float, table.split()[-2:])
-    assert abs(old_length - jump_length(patches, own_order)) < 0.051
-    assert abs(new_length - jump_length(patches, order)) < 0.051
+    old_jumps, new_jumps = (sum(len(turn[1]) - 1 - count_changes([turn]) for turn in turns) for turns in both)
+    assert re.search(rf"^Jumps +{old_jumps} +{new_jumps}$", table, re.M)
+    for length, turns in zip(table.split()[-2:], both):
+        assert abs(float(length) - sum(jump_length(*turn) for turn in turns)) < 0.051
     return old, new
 
 
-def scattered(count, colors, room, side):
-    rng = random.Random(count)
+def run(*arguments):
+    return subprocess.check_output([os.environ["PROGRAM"], *arguments], text=True)
+
+
+def sew_alone(text):
+    """Returns the report on a design, its patches and their order."""
+    Path("design.txt").write_text(text)
+    output, patches = run("design.txt"), read_patches(text)
+    return output, patches, follow_turn(patches, output.rsplit("\n\n", 2)[0], None)
+
+
+def check(text):
+    """Returns the old and the new number of thread changes."""
+    output, patches, order = sew_alone(text)
+    return check_totals(output, [patches], [(patches, order)])
+
+
+def check_queue(texts, needle=None, wait=None):
+    names = [f"pupil {number}.txt" for number in range(len(texts))]
+    for name, text in zip(names, texts):
+        Path(name).write_text(text)
+    options = [f"--{name}={value}" for name, value in [("needle", needle), ("wait", wait)] if value is not None]
+    before = resource.getrusage(resource.RUSAGE_CHILDREN).ru_utime
+    output = run(*options, *names)
+    assert resource.getrusage(resource.RUSAGE_CHILDREN).ru_utime - before < 10
+
+    designs, listed, turns, threaded = [read_patches(text) for text in texts], [], [], needle
+    for place, section in enumerate(re.split(r"\n\n(?=Turn )", output.rsplit("\n\n", 2)[0])):
+        title, rest = section.split("\n", 1)
+        listed.append(names.index(title.removeprefix(f"Turn {place + 1}: ")))
+        assert wait is None or place <= listed[-1] + wait
+        patches = designs[listed[-1]]
+        order = follow_turn(patches, rest, threaded)
+        turns.append((patches, order))
+        threaded = patches[order[-1]][1]
+
+    assert sorted(listed) == list(range(len(texts)))
+    _, changes = check_totals(output, designs, turns, needle)
+    assert changes <= count_changes([sew_alone(text)[1:] for text in texts], needle)
+    if len(designs) <= 8 and max(map(len, designs)) <= 10:
+        assert "No order needs fewer." in output
+
+
+def tangled(seed):
+    """Returns the slowest design of 40 patches in 8 colors that a search turned up, recolored."""
+    stacks = "5435 1614 6050 046271 107 5153 25276 303572 4 75 2".split()
+    colors = random.Random(seed).sample(range(8), 8)
+    return "".join(f"patch p c{colors[int(digit)]} at {x} 0\n#\n" for x, stack in enumerate(stacks) for digit in stack)
+
+
+def scattered(count, colors, room, side, seed=0):
+    rng = random.Random(count + seed)
     return "".join(
         f"patch p{number} c{rng.randrange(colors)} at {rng.randrange(room)} {rng.randrange(room) - 9}\n"
         + ("#" * side + "\n") * side
@@ -124,3 +185,11 @@ check(scattered(100, 1000, 60, 1))  # There are too many colors to draw.
 
 old_changes, new_changes = check(scattered(3000, 12, 500, 10))
 assert new_changes * 20 < old_changes
+
+# The largest queues that always get the fewest changes, and then a whole class's.
+for colors in range(2, 14):
+    designs = [scattered(10, colors, 4 + colors, 3, 8 * colors + pupil) for pupil in range(8)]
+    check_queue(designs, [None, "c1"][colors % 2], [None, 0, 2][colors % 3])
+
+check_queue([scattered(40, 8, 20, 3, pupil) for pupil in range(30)], "c0", 3)
+check_queue([tangled(pupil) for pupil in range(30)])
