@@ -63,19 +63,6 @@ proof fn frame_adds_its_changes(framed: [Patch], patches: [Patch], order: [Size]
   prove in_frame(patches, order)[..order.size + 1] == [Size(0)] + shifted(order)
 }
 
-proof fn is_no_longer_than_its_design(patches: [Patch], order: [Size]) {
-  require sews_each_once(patches, order)
-  claim order.size <= patches.size
-
-  prove every later in 0..order.size {
-    every earlier in 0..later { order[earlier] != order[later] }
-  } by {
-    if order[earlier] == order[later] { count_of_repeated(order, earlier, later) }
-  }
-
-  pigeonhole_in_range(order, index => index, 0, patches.size)
-}
-
 proof fn frame_rules_out(
   framed: [Patch],
   patches: [Patch],
@@ -93,7 +80,7 @@ proof fn frame_rules_out(
     if fits(patches, order, before, after) { changes_in(patches, order) >= changes }
   } by {
     frame_sews_each_once(framed, patches, order)
-    is_no_longer_than_its_design(framed, in_frame(patches, order))
+    rules.is_no_longer_than_its_design(framed, in_frame(patches, order))
     frame_keeps_overlaps(framed, patches, order)
     frame_adds_its_changes(framed, patches, order)
   }

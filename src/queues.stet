@@ -1,7 +1,7 @@
 // A queue is a list of designs that share the machine. These are the rules for sewing one, and what
 // someone would count while doing so.
 import ./design { Patch, is_change }
-import ./figures { changes_from, changes_in, last_color }
+import ./figures { changes_from, changes_in, first_color, last_color }
 import ./rules { keeps_overlaps, sews_each_once }
 
 pub type Design = List<Patch> where it.size > 0
@@ -51,6 +51,13 @@ pub spec fn Queue.allows(self, turns: [Sewing]) -> Bool {
 pub spec fn Queue.needle_after(self, turns: [Sewing], count: Int) -> Text? {
   turn = turns.get(count - 1) else return @needle
   last_color(@patches_of(turn), turn.order)
+}
+
+// The thread that stays in the needle for the start of the turn at `place`, if one does.
+pub spec fn Queue.kept_before(self, turns: [Sewing], place: Int) -> Text? {
+  turn = try turns.get(place)
+  needle = @needle_after(turns, place)
+  if needle == first_color(@patches_of(turn), turn.order) { needle } else { none }
 }
 
 // The changes in the first `count` turns, including those between them.

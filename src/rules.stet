@@ -11,6 +11,19 @@ pub spec fn sews_each_once(patches: [Patch], order: [Size]) -> Bool {
     and every index in 0..patches.size { order.count_of(index) == 1 }
 }
 
+pub proof fn is_no_longer_than_its_design(patches: [Patch], order: [Size]) {
+  require sews_each_once(patches, order)
+  claim order.size <= patches.size
+
+  prove every later in 0..order.size {
+    every earlier in 0..later { order[earlier] != order[later] }
+  } by {
+    if order[earlier] == order[later] { count_of_repeated(order, earlier, later) }
+  }
+
+  pigeonhole_in_range(order, index => index, 0, patches.size)
+}
+
 pub fn check_each_once(patches: [Patch], order: [Size]) -> Bool {
   claim result == sews_each_once(patches, order)
 

@@ -1,9 +1,14 @@
 // Finds the ways of sewing a design that a queue might want. All that matters to the other turns is
 // the color that it begins with and the one that it ends with, so there's a search for each pair.
-import ./design { Run }
+part ways_enough
+
+import ./design { Patch, Run }
+import ./figures { changes_in }
 import ./framed { changes_between }
+import ./overlaps
 import ./planner { Survey }
-import ./queues { Design, Queue }
+import ./queues { Design, Queue, Sewing }
+import ./rules
 import ./search
 
 // The designs share the effort that one gets alone, though a longer queue than this takes more.
@@ -17,13 +22,41 @@ pub type Way = List<Run> where it.size > 0
 // `is_complete` means that no other order of the design could save the queue a change.
 pub data Ways { all: List<Way>, is_complete: Bool }
 
+// One of the ways could take this turn's place, with no more changes in it or around it.
+pub spec fn can_stand_in(all: [Way], queue: Queue, turns: [Sewing], place: Int) -> Bool {
+  turn = turns.get(place) else return false
+  any way in all {
+    changes_between(queue.kept_before(turns, place), way, queue.kept_before(turns, place + 1))
+      <= changes_in(queue.patches_of(turn), turn.order)
+  }
+}
+
+pub spec fn are_enough(all: [Way], queue: Queue, listed: Size) -> Bool {
+  every turns: List<Sewing> {
+    every place in 0..turns.size {
+      if queue.allows(turns) and turns[place].listed == listed {
+        can_stand_in(all, queue, turns, place)
+      }
+    }
+  }
+}
+
 // Adds a way, unless an earlier one is as good wherever it's sewn.
 fn Ways.add(edit self, way: Way) {
+  claim @is_complete == old @is_complete and (old @all).is_prefix_of(@all)
+  claim any other in @all {
+    changes_between(way[0].color, other, way[way.size - 1].color) < way.size
+  }
+
   (first, last) = (way[0].color, way[way.size - 1].color)
   if @all.all(other => changes_between(first, other, last) >= way.size) { @all.push(way) }
 }
 
 fn colors_of_others(queue: Queue, listed: Size) -> Set<Text> {
+  claim every color: Text {
+    if is_used_elsewhere(queue, listed, color) { result.has(color) }
+  }
+
   var colors = Set<Text>()
   for other, patches in queue.designs {
     if other != listed { colors.extend(patches.map(patch => patch.color)) }
@@ -34,6 +67,11 @@ fn colors_of_others(queue: Queue, listed: Size) -> Set<Text> {
 
 // The colors that a design can begin with.
 fn bottom_colors(patches: Design, beneath: [List<Size>]) -> Set<Text> {
+  proved require beneath.size == patches.size
+  claim every index in 0..patches.size {
+    beneath[index].size > 0 or result.has(patches[index].color)
+  }
+
   var colors = Set<Text>()
   for index, patch in patches {
     if beneath[index].is_empty() { colors.add(patch.color) }
@@ -44,6 +82,10 @@ fn bottom_colors(patches: Design, beneath: [List<Size>]) -> Set<Text> {
 
 // The colors that it can end with.
 fn top_colors(patches: Design, beneath: [List<Size>]) -> Set<Text> {
+  claim every index in 0..patches.size {
+    is_covered(beneath, index) or result.has(patches[index].color)
+  }
+
   covered = Set.of(beneath.flat_map(lower => lower))
   var colors = Set<Text>()
   for index, patch in patches {
@@ -58,13 +100,31 @@ fn top_colors(patches: Design, beneath: [List<Size>]) -> Set<Text> {
 type Handovers { before: List<Text?>, after: List<Text?> }
 
 fn Handovers.of(queue: Queue, listed: Size, beneath: [List<Size>]) -> Handovers {
+  proved require listed < queue.designs.size and beneath.size == queue.designs[listed].size
+  claim result.are_all(queue, listed, beneath)
+
   bottom = bottom_colors(queue.designs[listed], beneath)
   top = top_colors(queue.designs[listed], beneath)
   var before: List<Text?> = [none], after: List<Text?> = [none]
   if queue.needle is some(color) and bottom.has(color) { before.push(color) }
 
   // They're sorted so that designs that can only try a few colors tend to try the same ones.
-  for color in colors_of_others(queue, listed).keys().sorted() {
+  others = colors_of_others(queue, listed).keys().sorted()
+  prove every color: Text {
+    if is_used_elsewhere(queue, listed, color) { others.has(color) }
+  }
+
+  for at, color in others {
+    invariant before.has(none) and after.has(none)
+    invariant if queue.needle is some(needle) and bottom.has(needle) { before.has(needle) }
+    invariant every done in 0..at {
+      if bottom.has(others[done]) { before.has(others[done]) }
+    }
+
+    invariant every done in 0..at {
+      if top.has(others[done]) { after.has(others[done]) }
+    }
+
     if bottom.has(color) and color != queue.needle { before.push(color) }
     if top.has(color) { after.push(color) }
   }
@@ -77,6 +137,8 @@ fn Handovers.pairs(self) -> Int { @before.size * @after.size }
 // Drops colors until there are few enough pairs, but keeps one at each end.
 fn Handovers.limit_to(edit self, most_pairs: Int) {
   while @pairs() > most_pairs and max(@before.size, @after.size) > 2 {
+    decreases @before.size + @after.size
+
     edit longer = if @before.size > @after.size { @before } else { @after }
     _ = longer.pop()
   }
@@ -91,6 +153,8 @@ pub fn find(
   effort: Size = search.default_effort,
 ) -> Ways {
   proved require listed < queue.designs.size and survey.is_for(queue.designs[listed])
+  claim if result.is_complete { are_enough(result.all, queue, listed) }
+  claim terminates
 
   patches = queue.designs[listed]
   wanted = Handovers.of(queue, listed, survey.beneath)
@@ -102,8 +166,26 @@ pub fn find(
   }
 
   var ways = Ways { all: [survey.old_runs], is_complete: tried == wanted }
-  for before in tried.before {
-    for after in tried.after {
+  for row, before in tried.before {
+    invariant if ways.is_complete { tried == wanted }
+    invariant if ways.is_complete {
+      every done in 0..row {
+        every after in tried.after { has_best(ways.all, patches, tried.before[done], after) }
+      }
+    }
+
+    for column, after in tried.after {
+      invariant if ways.is_complete { tried == wanted }
+      invariant if ways.is_complete {
+        every done in 0..row {
+          every each in tried.after { has_best(ways.all, patches, tried.before[done], each) }
+        }
+      }
+
+      invariant if ways.is_complete {
+        every done in 0..column { has_best(ways.all, patches, before, tried.after[done]) }
+      }
+
       found = if before is none and after is none {
         survey.alone
       } else {
@@ -111,8 +193,13 @@ pub fn find(
       }
 
       ways.add(found.runs)
+      prove if found.is_fewest { has_best(ways.all, patches, before, after) }
       if not found.is_fewest { ways.is_complete = false }
     }
+  }
+
+  proof if ways.is_complete {
+    best_ways_are_enough(ways.all, wanted, queue, listed, survey.beneath)
   }
 
   ways
