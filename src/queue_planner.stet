@@ -34,8 +34,16 @@ pub fn reorder(queue: Queue, surveys: [Survey]) -> Outcome {
     result.schedule.changes <= changes_one_by_one(queue, surveys)
   }
 
+  // This is about every order of the designs' cells, whatever overlaps Python reported.
+  claim if succeeds and result.is_fewest { queue.no_order_needs_fewer(result.schedule.changes) }
+
   var all_ways = List<List<ways.Way>>(), has_every_way = true
   for listed, survey in surveys {
+    invariant all_ways.size == listed
+    invariant if has_every_way {
+      every done in 0..listed { ways.are_enough(all_ways[done], queue, done) }
+    }
+
     found_ways = ways.find(queue, listed, survey)
     if not found_ways.is_complete { has_every_way = false }
     all_ways.push(found_ways.all)

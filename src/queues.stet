@@ -72,6 +72,13 @@ pub spec fn Queue.changes_after(self, turns: [Sewing], count: Int) -> Int {
 
 pub spec fn Queue.changes_for(self, turns: [Sewing]) -> Int { @changes_after(turns, turns.size) }
 
+// No order of turns and patches that follows the rules has fewer thread changes than this.
+pub spec fn Queue.no_order_needs_fewer(self, changes: Int) -> Bool {
+  every turns: List<Sewing> {
+    if @allows(turns) { @changes_for(turns) >= changes }
+  }
+}
+
 spec fn first_numbers(count: Size) -> [Size] { range_list(0, count).map(number => Size(number)) }
 
 // The designs as listed, each in its own order.
