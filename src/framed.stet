@@ -39,11 +39,6 @@ fn with_frame(patches: Design, bottom: Str, top: Str) -> List<Patch> {
   claim result[0].color == bottom and result[patches.size + 1].color == top
   claim every index in 1..patches.size + 1 {
     overlaps.overlap(result, 0, index) and overlaps.overlap(result, index, patches.size + 1)
-  } by {
-    cell = patches[index - 1].cells[0]
-    prove result[0].cells[index - 1] == cell
-    prove rules.covers(result, 0, cell) and rules.covers(result, index, cell)
-    prove rules.covers(result, patches.size + 1, cell)
   }
 
   cells = patches.map(patch => patch.cells[0])

@@ -30,7 +30,6 @@ proof fn shifting_keeps_changes(framed: [Patch], patches: [Patch], order: [Size]
   if order.size > 0 {
     earlier = order[..order.size - 1]
     shifting_keeps_changes(framed, patches, earlier)
-    prove ([Size(0)] + shifted(order))[..order.size] == [Size(0)] + shifted(earlier)
   }
 }
 
@@ -38,7 +37,6 @@ proof fn frame_sews_each_once(framed: [Patch], patches: [Patch], order: [Size]) 
   require is_framed(framed, patches), sews_each_once(patches, order)
   claim sews_each_once(framed, in_frame(patches, order))
 
-  prove every index in shifted(order) { 1 <= index <= patches.size }
   prove every index in 1..patches.size + 1 { shifted(order).count_of(index) == 1 } by {
     shifting_keeps_counts(order, index - 1, index)
   }
@@ -57,10 +55,7 @@ proof fn frame_adds_its_changes(framed: [Patch], patches: [Patch], order: [Size]
       + changes_in(patches, order)
       + Int(last_color(patches, order) != framed[patches.size + 1].color)
 
-  prove order.has(0)
-
   shifting_keeps_changes(framed, patches, order)
-  prove in_frame(patches, order)[..order.size + 1] == [Size(0)] + shifted(order)
 }
 
 proof fn frame_rules_out(

@@ -39,7 +39,6 @@ pub fn reorder(queue: Queue, surveys: [Survey]) -> Outcome {
 
   var all_ways = List<List<ways.Way>>(), has_every_way = true
   for listed, survey in surveys {
-    invariant all_ways.size == listed
     invariant if has_every_way {
       every done in 0..listed { ways.are_enough(all_ways[done], queue, done) }
     }

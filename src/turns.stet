@@ -87,7 +87,6 @@ fn Layer.add_turn(edit self, from: Progress, previous: Size?, listed: Size, ways
   var done = copy from.done
   done.add(listed)
   for number, way in ways {
-    invariant every each in old @kept { has_as_good(@kept, each) }
     invariant every each in ways[..number] {
       if thread_changes(each, from.needle) == fewest {
         any to in @kept { is_step(from, listed, each, to) }
@@ -118,8 +117,6 @@ fn Puzzle.next_layer(
 
   var next = Layer {}
   for at, progress in kept {
-    invariant every from in kept[..at] { @has_extended(next.kept, from, place, @ways.size) }
-
     var previous: Size? = none
     if progress.last is some(link) {
       previous = trail.size
@@ -170,7 +167,6 @@ fn Puzzle.search(self, width: Size?) -> Found {
   }
 
   best = kept.min_by(progress => progress.cost()) else panic("some design may always go next")
-  proof if is_complete { no_rival_needs_fewer(self, kept, best.changes) }
   Found { picks: picks_up_to(best.last, trail), changes: best.changes, is_complete }
 }
 

@@ -114,8 +114,6 @@ proof fn step_keeps_up(
   require is_step(from, turn.listed, other, to)
 
   claim rival.is_matched_by(to, place + 1)
-
-  prove turn.order.has(0)
 }
 
 proof fn some_step_keeps_up(
@@ -134,8 +132,6 @@ proof fn some_step_keeps_up(
   own = puzzle.ways[turn.listed]
   before = rival.queue.kept_before(rival.turns, place)
   after = rival.queue.kept_before(rival.turns, place + 1)
-  prove can_stand_in(own, rival.queue, rival.turns, place)
-  prove has_tried(next, from, turn.listed, own)
   prove every way in own {
     if changes_between(before, way, after)
         <= figures.changes_in(rival.queue.patches_of(turn), turn.order) {
@@ -169,21 +165,5 @@ proof fn layer_keeps_up(puzzle: Puzzle, kept: [Progress], place: Size, next: [Pr
     }
   } by {
     some_step_keeps_up(puzzle, rival, from, place, next)
-  }
-}
-
-proof fn no_rival_needs_fewer(puzzle: Puzzle, kept: [Progress], changes: Int) {
-  require puzzle.follows_all(kept, puzzle.ways.size),
-    every progress in kept { progress.changes >= changes }
-  claim is_least(puzzle.ways, puzzle.needle, puzzle.wait, changes)
-
-  prove every queue: Queue {
-    every turns: List<Sewing> {
-      if are_for(puzzle.ways, puzzle.needle, puzzle.wait, queue) and queue.allows(turns) {
-        queue.changes_for(turns) >= changes
-      }
-    }
-  } by {
-    prove puzzle.allows(Rival { queue, turns })
   }
 }

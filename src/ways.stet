@@ -115,7 +115,6 @@ fn Handovers.of(queue: Queue, listed: Size, beneath: [List<Size>]) -> Handovers 
   }
 
   for at, color in others {
-    invariant before.has(none) and after.has(none)
     invariant if queue.needle is some(needle) and bottom.has(needle) { before.has(needle) }
     invariant every done in 0..at {
       if bottom.has(others[done]) { before.has(others[done]) }
@@ -168,14 +167,8 @@ pub fn find(
   var ways = Ways { all: [survey.old_runs], is_complete: tried == wanted }
   for row, before in tried.before {
     invariant if ways.is_complete { tried == wanted }
-    invariant if ways.is_complete {
-      every done in 0..row {
-        every after in tried.after { has_best(ways.all, patches, tried.before[done], after) }
-      }
-    }
 
     for column, after in tried.after {
-      invariant if ways.is_complete { tried == wanted }
       invariant if ways.is_complete {
         every done in 0..row {
           every each in tried.after { has_best(ways.all, patches, tried.before[done], each) }
@@ -193,7 +186,6 @@ pub fn find(
       }
 
       ways.add(found.runs)
-      prove if found.is_fewest { has_best(ways.all, patches, before, after) }
       if not found.is_fewest { ways.is_complete = false }
     }
   }

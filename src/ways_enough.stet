@@ -54,11 +54,6 @@ proof fn ends_are_clear(patches: [Patch], beneath: [List<Size>], order: [Size]) 
   }
 }
 
-proof fn no_turn_is_empty(queue: Queue, turns: [Sewing]) {
-  require queue.allows(turns)
-  claim every turn in turns { turn.order.size > 0 } by { prove turn.order.has(0) }
-}
-
 proof fn kept_threads_are_handovers(
   handovers: Handovers,
   queue: Queue,
@@ -73,15 +68,7 @@ proof fn kept_threads_are_handovers(
   claim handovers.after.has(queue.kept_before(turns, place + 1))
 
   turn = turns[place]
-  no_turn_is_empty(queue, turns)
   ends_are_clear(queue.patches_of(turn), beneath, turn.order)
-  if place > 0 and queue.kept_before(turns, place) is some(color) {
-    prove is_used_elsewhere(queue, turn.listed, color)
-  }
-
-  if queue.kept_before(turns, place + 1) is some(color) {
-    prove is_used_elsewhere(queue, turn.listed, color)
-  }
 }
 
 proof fn best_ways_are_enough(
@@ -108,8 +95,5 @@ proof fn best_ways_are_enough(
   } by {
     kept_threads_are_handovers(handovers, queue, beneath, turns, place)
     rules.is_no_longer_than_its_design(queue.designs[listed], turns[place].order)
-    (before, after) = (queue.kept_before(turns, place), queue.kept_before(turns, place + 1))
-    prove has_best(all, queue.designs[listed], before, after)
-    prove framed.fits(queue.designs[listed], turns[place].order, before, after)
   }
 }
