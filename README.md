@@ -2,11 +2,11 @@
 
 `rethread` orders an embroidery design's patches so that a single-needle machine is rethreaded less
 often, without changing the finished picture. It prints threading instructions, and compares the new
-order with the one from the old Python module.
+order with the one from the old Python module. It can also plan a whole class's queue of designs.
 
-The old module, legacy/patch_order.py, still finds the overlaps and the old order, in a sandbox. The
-command searches over everything that's free to be sewn next, and then shortens the jumps within
-each color.
+The old module still finds the overlaps and the old order, in a sandbox, with legacy/patch_order.py
+standing in for it. The command searches over everything that's free to be sewn next, and then
+shortens the jumps within each color.
 
 ## Running it
 Building needs Python 3.11 or later and a C compiler. Keep the folder main.foreign beside the
@@ -47,15 +47,39 @@ This prints:
     The finished pictures match cell for cell (5 cells).
 
 A jump is a move between two patches on the same thread. Each change that's saved becomes a jump, so
-the new order may have more jumping than the old one.
+the new order may have more jumping than the old one. The jumps are shortened, but needn't be the
+shortest: a shuffled line of 5,000 patches gets 2.4 times the least length.
 
 If a design has too many orders to try them all, the command gives the best that it found, and says
-so. Hundreds of patches take up to a few seconds, and 20,000 take about a minute. With thousands of
-different colors it can take far longer.
+so. Hundreds of patches take up to a few seconds, and 20,000 take about a minute. There's no limit on
+time or colors. With thousands of different colors it can take far longer, and if Python never
+answers, the command waits for it.
 
 The exit code is 1 for a mistake in the design, 2 for a wrong argument, a failure to read or write,
 or a Python module that can't be loaded, and 3 if Python failed, or its answers or the new order
 didn't pass the checks.
+
+## Queues
+    rethread [--needle COLOR] [--wait N] DESIGN...
+
+With several designs, or either option, it plans a queue. Each design is on its own cloth and is sewn
+whole in one turn. The turns, and the patches within each, are ordered for the fewest changes in all,
+so that the thread that one pupil leaves can serve the next. Turns stay as listed unless moving them
+saves a change.
+
+- `--needle COLOR` says what's already threaded. Without it, the first threading is free.
+- `--wait N` lets no design's turn come more than N places later than it was listed. 0 keeps the
+  listed turns, and without it there's no limit.
+- A file that's listed twice gets two turns, but `-` can only be listed once.
+
+The report gives each turn's instructions and drawings under a line such as `Turn 1: ann.txt`, and
+then the totals. The old order is the designs as listed, each in its own order, from the same needle.
+Moving from one cloth to the next isn't a jump. If a design is mistaken or can't be read, nothing is
+planned, and the message names the first such file.
+
+Up to 8 designs of up to 10 patches each always get the fewest changes. A larger queue may get the
+best that was found, and then says so. Thirty designs of 40 patches in 8 colors usually take under a
+second, and the hardest that we found take about 3.
 
 ## Design files
 List the patches from the bottom layer up. Each begins with `patch NAME COLOR at X Y`, where the name
@@ -70,37 +94,51 @@ begins. `//` starts a comment.
 - Patches that share a cell keep their original order.
 - Every threading has something to sew, and is of another color than the one before it.
 - The old order is the design's own, with a change only where the color changes, and the new order
-  has no more changes than that.
+  has no more changes than that, from the same needle.
+- In a queue, all of that holds for each turn. Every design gets exactly one turn, no later than
+  `--wait` allows. The whole queue has no more changes than the old order, or than sewing, as listed,
+  the plan that each design gets alone.
 
-**Proved,** for designs of any size:
-- Whatever Python or the search returns, those checks accept exactly the overlaps and the orders
-  that follow those rules (src/overlaps.stet, src/rules.stet and src/plan.stet).
+**Proved,** for designs and queues of any size:
+- Whatever Python or the search returns, the checks on a design accept exactly the overlaps and the
+  orders that follow those rules (src/overlaps.stet, src/rules.stet and src/plan.stet).
+- A queue that passes gives each design one whole turn in time, and has no more changes than the old
+  order. Each turn's steps start from the thread that's really in the needle (src/schedules.stet).
 - Any order that passes gives the same finished picture as the old one, cell for cell, where a cell
   shows the color of the last patch that's sewn over it (src/picture.stet).
 - If it says "No order needs fewer", then no order that sews each patch once and keeps the overlaps
-  has fewer changes (src/search.stet and src/planner.stet).
+  has fewer changes (src/search.stet and src/planner.stet). For a queue, that covers every order of
+  turns that `--wait` allows (src/queue_planner.stet).
 - Shortening the jumps never makes them longer in total, and keeps the same threadings
-  (src/regroup.stet). If no change is saved, they're no longer than the old order's
+  (src/regroup.stet). If a design alone saves no change, they're no longer than the old order's
   (src/planner.stet). Each jump is rounded to a hundredth of a cell before they're added up.
 - The instructions list just the order that passed the checks, with each patch's name, number and
   first cell. The numbers of changes, jumps and saved changes are what you'd count while sewing each
-  order, and the jump length is the sum of its jumps (src/report.stet and src/figures.stet).
-- The search and the shortening of jumps always come to an end (src/search.stet and
-  src/regroup.stet).
+  order, and the jump length is the sum of its jumps (src/report.stet, src/figures.stet and
+  src/queue_report.stet).
+- The searches within a design and the shortening of jumps always come to an end (src/search.stet,
+  src/ways.stet and src/regroup.stet).
 - Apart from help on the arguments, all that the Stet code writes to standard output is the report
-  on the design that was read (src/main.stet).
+  on the design or the queue that was read (src/main.stet).
 
 The proofs begin with the patches as they were read. They don't say that the command always gives an
-answer, or how soon. If Python never answers, the command waits for it.
+answer, or how soon.
 
 **Only tested:**
-- Reading the design, including which spellings of a color are one thread.
+- Reading the designs and the options, including which spellings of a color are one thread.
 - The exit codes, and that six awkward layouts take at most about three times as long as a random
   one.
 - That Python misses no overlap, and that the search and the shortening always give an order that
   passes. If an order doesn't, the command prints no instructions and exits with 3.
 - That the search gets far enough to say "No order needs fewer". It's compared with trying every
   order of up to 12 patches, and with an exact answer for three stacks of 218 patches in all.
+- That a small queue always gets "No order needs fewer", that turns only move to save a change, and
+  that thirty designs take under 10 seconds. Queues of up to 4 designs are compared with trying every
+  order of turns and patches.
+- That the count which a queue has to match or beat is really that of the plans that its designs get
+  alone, and that a queue which saves no change has no longer jumps than the old order.
+- Joining a queue's turns and totals into one report, under the right file names, and that the count
+  of changes is the number of "Change to" steps.
 - The straight-line length of a single jump, and that shortening gains anything. The jumps aren't
   always the shortest possible.
 - Turning the pictures into letters, counting their cells, lining up the table, and rounding its
