@@ -51,8 +51,8 @@ the new order may have more jumping than the old one. The jumps are shortened, b
 shortest: a shuffled line of 5,000 patches gets 2.4 times the least length.
 
 If a design has too many orders to try them all, the command gives the best that it found, and says
-so. Hundreds of patches take up to a few seconds, and 20,000 take about a minute. There's no limit on
-time or colors. With thousands of different colors it can take far longer, and if Python never
+so. Hundreds of patches take up to a few seconds, and 20,000 take about a minute. There's no limit
+on time or colors. With thousands of different colors it can take far longer, and if Python never
 answers, the command waits for it.
 
 The exit code is 1 for a mistake in the design, 2 for a wrong argument, a failure to read or write,
@@ -62,10 +62,10 @@ didn't pass the checks.
 ## Queues
     rethread [--needle COLOR] [--wait N] DESIGN...
 
-With several designs, or either option, it plans a queue. Each design is on its own cloth and is sewn
-whole in one turn. The turns, and the patches within each, are ordered for the fewest changes in all,
-so that the thread that one pupil leaves can serve the next. Turns stay as listed unless moving them
-saves a change.
+With several designs, or either option, it plans a queue. Each design is on its own cloth and is
+sewn whole in one turn. The turns, and the patches within each, are ordered for the fewest changes
+in all, so that the thread that one pupil leaves can serve the next. Turns stay as listed unless
+moving them saves a change.
 
 - `--needle COLOR` says what's already threaded. Without it, the first threading is free.
 - `--wait N` lets no design's turn come more than N places later than it was listed. 0 keeps the
@@ -73,17 +73,17 @@ saves a change.
 - A file that's listed twice gets two turns, but `-` can only be listed once.
 
 The report gives each turn's instructions and drawings under a line such as `Turn 1: ann.txt`, and
-then the totals. The old order is the designs as listed, each in its own order, from the same needle.
-Moving from one cloth to the next isn't a jump. If a design is mistaken or can't be read, nothing is
-planned, and the message names the first such file.
+then the totals. The old order is the designs as listed, each in its own order, from the same
+needle. Moving from one cloth to the next isn't a jump. If a design is mistaken or can't be read,
+nothing is planned, and the message names the first such file.
 
 Up to 8 designs of up to 10 patches each always get the fewest changes. A larger queue may get the
 best that was found, and then says so. Thirty designs of 40 patches in 8 colors usually take under a
 second, and the hardest that we found take about 3.
 
 ## Design files
-List the patches from the bottom layer up. Each begins with `patch NAME COLOR at X Y`, where the name
-and the color are one word each, X counts to the right and Y counts down. Its rows follow, all
+List the patches from the bottom layer up. Each begins with `patch NAME COLOR at X Y`, where the
+name and the color are one word each, X counts to the right and Y counts down. Its rows follow, all
 indented alike, with `#` for a cell to sew and `.` for one to leave. X Y is where the first row
 begins. `//` starts a comment.
 
@@ -96,8 +96,8 @@ begins. `//` starts a comment.
 - The old order is the design's own, with a change only where the color changes, and the new order
   has no more changes than that, from the same needle.
 - In a queue, all of that holds for each turn. Every design gets exactly one turn, no later than
-  `--wait` allows. The whole queue has no more changes than the old order, or than sewing, as listed,
-  the plan that each design gets alone.
+  `--wait` allows. The whole queue has no more changes than the old order, or than sewing, as
+  listed, the plan that each design gets alone.
 
 **Proved,** for designs and queues of any size:
 - Whatever Python or the search returns, the checks on a design accept exactly the overlaps and the
@@ -133,8 +133,8 @@ answer, or how soon.
 - That the search gets far enough to say "No order needs fewer". It's compared with trying every
   order of up to 12 patches, and with an exact answer for three stacks of 218 patches in all.
 - That a small queue always gets "No order needs fewer", that turns only move to save a change, and
-  that thirty designs take under 10 seconds. Queues of up to 4 designs are compared with trying every
-  order of turns and patches.
+  that thirty designs take under 10 seconds. Queues of up to 4 designs are compared with trying
+  every order of turns and patches.
 - That the count which a queue has to match or beat is really that of the plans that its designs get
   alone, and that a queue which saves no change has no longer jumps than the old order.
 - Joining a queue's turns and totals into one report, under the right file names, and that the count
