@@ -1,7 +1,10 @@
 # Notes
 
 ## Open questions
-None.
+- With `--outward`, may a patch go before one of its own color that lies beneath it? The ticket asks
+  for the nearest first, and doesn't mention overlaps. Rule 3 and SPEC.md keep them in order, so for
+  now the upper patch waits, even if it's nearer. The picture would be the same either way, but the
+  other patch's stitches would end up on top.
 
 ## Rules that must always hold
 1. Every patch is sewn exactly once.
@@ -19,6 +22,9 @@ None.
     each design gets alone.
 11. The steps match what's really in the needle, and the count of changes is the number of "Change
     to" steps.
+12. With `--outward`, the turns, the steps' colors and the patches in each step are just those
+    without it, so it never costs a thread change.
+13. The table's jumps are those of the order that's printed.
 
 ## Other rules
 - Threading an empty needle doesn't count as a change.
@@ -30,7 +36,11 @@ None.
 - A patch is sewn row by row, from its top left cell to its bottom right one. A jump is the straight
   line from the end of one patch to the start of the next, on the same thread and the same cloth.
 - If no thread change is saved, in a design or in a whole queue, the new order's jumps are no longer
-  in total than the old one's.
+  in total than the old one's, unless `--outward` is given.
+- With `--outward`, a step always goes on to the patch that's nearest the design's middle, of those
+  with nothing left to sew beneath them. The lower number wins a tie. A far patch isn't brought
+  forward because a near one is waiting for it.
+- Hidden cells count toward a design's middle and a patch's distance, like any other `#`.
 - Turns stay as listed unless moving them saves a change. Of the orders that are found to save as
   many, the one in which the fewest pairs of designs trade places is chosen.
 - A turn may have one more step than its design's old order, if it starts with the thread that's in
