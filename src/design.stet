@@ -6,6 +6,15 @@ pub type Coordinate = Int where -(1 << 31) <= it <= (1 << 31) + (1 << 48)
 // x counts to the right, and y counts down.
 pub data Cell { x: Coordinate, y: Coordinate }
 
+// The smallest rectangle that holds some cells. It includes its edges.
+pub data Frame { left: Coordinate, top: Coordinate, right: Coordinate, bottom: Coordinate }
+
+pub fn Frame.around(cells: [Cell]) -> Frame? {
+  xs = cells.map(cell => cell.x)
+  ys = cells.map(cell => cell.y)
+  Frame { left: try xs.min(), top: try ys.min(), right: try xs.max(), bottom: try ys.max() }
+}
+
 // The cells are in the order in which the needle visits them.
 pub type Cells = List<Cell> where it.size > 0
 

@@ -1,5 +1,5 @@
 // Draws the finished pictures as text, with a letter for each color.
-import ./design { Cell }
+import ./design { Cell, Frame }
 import ./picture { Finished, Picture }
 
 // Text is no use for a picture that's wider or taller than this many cells.
@@ -10,15 +10,6 @@ const page_width = 100
 const gap = "    "
 
 const alphabet = "abcdefghijklmnopqrstuvwxyzABCDEFGHIJKLMNOPQRSTUVWXYZ0123456789"
-
-// The smallest rectangle that holds some cells. It includes its edges.
-type Frame { left: Int, top: Int, right: Int, bottom: Int }
-
-fn Frame.around(cells: [Cell]) -> Frame? {
-  xs = cells.map(cell => cell.x)
-  ys = cells.map(cell => cell.y)
-  Frame { left: try xs.min(), top: try ys.min(), right: try xs.max(), bottom: try ys.max() }
-}
 
 // Gives each color a letter from its name if one is free. Returns none if the letters run out.
 fn choose_letters(colors: [Text]) -> Map<Text, Char>? {
