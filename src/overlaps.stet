@@ -41,18 +41,26 @@ pub fn check_real(patches: [Patch], beneath: [List<Size>]) -> Bool {
   true
 }
 
-// Keeps just the patches that lie directly beneath one of each patch's cells, once each and in
-// order. The rest of a stack follows from those, and would only use up the search's effort.
-pub fn only_direct(patches: [Patch], beneath: [List<Size>]) -> List<List<Size>> {
-  proved require are_real(patches, beneath)
-  claim are_real(patches, result)
-
+// For each patch, those that lie directly beneath one of its cells, once each and in order.
+pub fn directly_beneath(patches: [Patch]) -> List<List<Size>> {
   var direct = List<List<Size>>(), top = Map<Cell, Size>()
   for upper, patch in patches {
-    covered = Set.of(patch.cells.filter_map(cell => top.get(cell)))
-    direct.push(Set.of(beneath[upper]).keys().filter(lower => covered.has(lower)).sorted())
+    direct.push(Set.of(patch.cells.filter_map(cell => top.get(cell))).keys().sorted())
     for cell in patch.cells { top[cell] = upper }
   }
 
   direct
+}
+
+// Keeps just the patches that lie directly beneath each one. The rest of a stack follows from
+// those, and would only use up the search's effort.
+pub fn only_direct(patches: [Patch], beneath: [List<Size>]) -> List<List<Size>> {
+  proved require are_real(patches, beneath)
+  claim are_real(patches, result)
+
+  direct = directly_beneath(patches)
+  List.filled_by(patches.size, upper => {
+    listed = Set.of(beneath[upper])
+    direct[upper].filter(lower => listed.has(lower))
+  })
 }
