@@ -1,4 +1,4 @@
-// rethread [--needle COLOR] [--wait N] DESIGN...
+// rethread [--outward] [--needle COLOR] [--wait N] DESIGN...
 import cli
 import glue
 import io
@@ -14,6 +14,7 @@ import ./report
 
 // Orders embroidery designs and their patches so that the thread is changed less often.
 data Options {
+  outward: Bool,   // sew each step's patches nearest the design's middle first
   needle: Color?,  // the color that's already threaded
   wait: Places?,   // sew no design more than N places later than it's listed
   designs: Files,  // a design file for each turn, or - for standard input
@@ -99,12 +100,19 @@ fn print(bytes: [u8]) {
 // Apart from help on the arguments, there's no other way to standard output.
 claim never uses Stdout except [run_alone, run_queue, cli.read, cli.report]
 
-fn run_alone(file: cli.FileOrDash) {
+fn run_alone(file: cli.FileOrDash, is_outward: Bool) {
   // It prints nothing but the report on the design that it read, and prints that once.
   claim before io.write_stdout(text) {
     any read_alone(_) returned patches {
       any planner.reorder(given) returned outcome {
-        given == patches and text == report.write(outcome)
+        given == patches
+          and if is_outward {
+            any planner.Outcome.sewn_outward(usual) returned outward {
+              usual == outcome and text == report.write(outward)
+            }
+          } else {
+            text == report.write(outcome)
+          }
       }
     }
   }
@@ -115,7 +123,9 @@ fn run_alone(file: cli.FileOrDash) {
   }
 
   patches = read_alone(file)
-  print(report.write(planning("", () => planner.reorder(patches))))
+  var outcome = planning("", () => planner.reorder(patches))
+  if is_outward { outcome = planning("", () => outcome.sewn_outward()) }
+  print(report.write(outcome))
 }
 
 // A file's name is printed as it was typed, even if that isn't UTF-8.
@@ -128,7 +138,14 @@ fn run_queue(options: Options) {
   claim before io.write_stdout(text) {
     any read_queue(_) returned queue {
       any queue_planner.reorder(given, _) returned outcome {
-        given == queue and text == queue_output(outcome, options.designs)
+        given == queue
+          and if options.outward {
+            any queue_planner.Outcome.sewn_outward(usual) returned outward {
+              usual == outcome and text == queue_output(outward, options.designs)
+            }
+          } else {
+            text == queue_output(outcome, options.designs)
+          }
       }
     }
   }
@@ -144,13 +161,14 @@ fn run_queue(options: Options) {
     surveys.push(planning("{options.designs[listed].text()}: ", () => Survey.of(patches)))
   }
 
-  outcome = planning("", () => queue_planner.reorder(queue, surveys))
+  var outcome = planning("", () => queue_planner.reorder(queue, surveys))
+  if options.outward { outcome = planning("", () => outcome.sewn_outward()) }
   print(queue_output(outcome, options.designs))
 }
 
 fn run(options: Options) {
   if options.designs is [file] and options.needle is none and options.wait is none {
-    run_alone(file)
+    run_alone(file, options.outward)
   } else {
     run_queue(options)
   }

@@ -153,3 +153,22 @@ test "a thread is spelled as in the first design that's listed with it" with sce
     expect run_command("--needle weiss a b").stdout.starts_with("Turn 1: b\n1. Keep weiß in the")
   })
 }
+
+test "the help describes --outward" with scenarios {
+  with_tool(() => {
+    expect run_command("--help").stdout
+      .contains("--outward       sew each step's patches nearest the design's middle first\n")
+  })
+}
+
+test "--outward keeps an overlap within a step, even if Python misses it" with scenarios {
+  with_tool(() => {
+    layered = "patch far red at 0 0\n#\npatch near red at 0 0\n###"
+    usual = run_command("-", input: layered)
+    expect usual.stdout.contains("far (patch 1), starting at 0 0\n     near (patch 2)")
+    expect run_command("--outward -", input: layered) == usual
+
+    OldModule.find_overlaps.answer_next([[], []])
+    expect run_command("--outward -", input: layered) == usual
+  })
+}

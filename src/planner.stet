@@ -7,6 +7,7 @@ import ./design { Patch, Run }
 import ./figures
 import ./lengths { jump_length }
 import ./old_module { OldModule }
+import ./outward
 import ./overlaps
 import ./plan { BrokenRule, Plan }
 import ./regroup
@@ -71,4 +72,10 @@ pub fn reorder(patches: [Patch]) -> Outcome {
   Survey { old_runs, beneath, alone } = Survey.of(patches)
   new_runs = regroup.shorten_jumps(patches, beneath, alone.runs)
   Outcome { plan: Plan.checked(patches, old_runs, new_runs), is_fewest: alone.is_fewest }
+}
+
+// The same steps, each sewn from the middle outward.
+pub fn Outcome.sewn_outward(self) -> Outcome {
+  plan = Plan.checked(@plan.patches, @plan.old_runs, outward.runs_for(@plan), @plan.needle)
+  Outcome { plan, is_fewest: @is_fewest }
 }

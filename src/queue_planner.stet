@@ -1,5 +1,6 @@
 // Takes a queue through the searches for ways and turns, the shorter jumps and the checks.
 import ./design { thread_changes }
+import ./outward
 import ./plan { BrokenRule }
 import ./planner { Survey }
 import ./queues { Queue }
@@ -68,4 +69,17 @@ pub fn reorder(queue: Queue, surveys: [Survey]) -> Outcome {
   if schedule.changes > changes_one_by_one(queue, surveys) { fail BrokenRule.worse_than_alone }
   is_fewest = has_every_way and found.is_complete and schedule.changes == found.changes
   Outcome { schedule, is_fewest }
+}
+
+// The same turns and steps, each sewn from its own design's middle outward.
+pub fn Outcome.sewn_outward(self) -> Outcome {
+  proposals = @schedule.turns.map(turn => {
+    Proposal {
+      listed: turn.listed,
+      old_runs: turn.plan.old_runs,
+      new_runs: outward.runs_for(turn.plan),
+    }
+  })
+
+  Outcome { schedule: Schedule.checked(@schedule.queue, proposals), is_fewest: @is_fewest }
 }

@@ -114,3 +114,22 @@ test "a queue that saves no thread change has no longer jumps than the old order
     }
   }
 }
+
+// Each turn's design, and each step's color and patches, whatever their order within the step.
+fn contents(outcome: Outcome) -> List<(Size, List<(Text, List<Size>)>)> {
+  outcome.schedule.turns.map(turn => {
+    (turn.listed, turn.plan.new_runs.map(run => (run.color, run.patches.sorted())))
+  })
+}
+
+test "sewing outward changes only the order inside each step" (
+  drawn: List<Sketches>,
+  thread: Thread?,
+  wait: Wait,
+) {
+  designs = drawn.first_items(4).map(each => Design(sketched(each)))
+  usual = planned(Queue { designs, needle: thread.map(each => "{each.name}"), wait })
+  outcome = usual.sewn_outward()
+  expect contents(outcome) == contents(usual)
+  expect (outcome.schedule.changes, outcome.is_fewest) == (usual.schedule.changes, usual.is_fewest)
+}
