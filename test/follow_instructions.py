@@ -6,6 +6,7 @@ import random
 import re
 import resource
 import subprocess
+from fractions import Fraction
 from itertools import groupby
 from pathlib import Path
 
@@ -93,6 +94,23 @@ def follow_turn(patches, section, needle):
     return order
 
 
+def outward(patches, order):
+    """Returns the order with the same steps, each always going on to the nearest patch that's free."""
+    xs, ys = zip(*(cell for _, _, cells in patches for cell in cells))
+    middle_x, middle_y = Fraction(min(xs) + max(xs), 2), Fraction(min(ys) + max(ys), 2)
+    distances = [min((x - middle_x) ** 2 + (y - middle_y) ** 2 for x, y in cells) for _, _, cells in patches]
+    shapes = [set(cells) for _, _, cells in patches]
+
+    sewn = []
+    for _, step in groupby(order, lambda index: patches[index][1]):
+        left = sorted(step, key=lambda index: (distances[index], index))
+        while left:
+            free = (index for index in left if not any(lower < index and shapes[lower] & shapes[index] for lower in left))
+            sewn.append(next(free))
+            left.remove(sewn[-1])
+    return sewn
+
+
 def count_changes(turns, needle=None):
     """`turns` has the patches and their order for each turn."""
     colors = [needle] * bool(needle) + [patches[index][1] for patches, order in turns for index in order]
@@ -120,26 +138,31 @@ def run(*arguments):
     return subprocess.check_output([os.environ["PROGRAM"], *arguments], text=True)
 
 
-def sew_alone(text):
+def sew_alone(text, *options):
     """Returns the report on a design, its patches and their order."""
     Path("design.txt").write_text(text)
-    output, patches = run("design.txt"), read_patches(text)
+    output, patches = run(*options, "design.txt"), read_patches(text)
     return output, patches, follow_turn(patches, output.rsplit("\n\n", 2)[0], None)
 
 
 def check(text):
     """Returns the old and the new number of thread changes."""
     output, patches, order = sew_alone(text)
+    outward_output, _, outward_order = sew_alone(text, "--outward")
+    assert outward_order == outward(patches, order)
+    assert outward_output.splitlines()[-2:] == output.splitlines()[-2:]
+    check_totals(outward_output, [patches], [(patches, outward_order)])
     return check_totals(output, [patches], [(patches, order)])
 
 
-def check_queue(texts, needle=None, wait=None):
+def sew_queue(texts, needle, wait, *flags):
+    """Returns the report on a queue, where each turn's design is listed, the turns and their changes."""
     names = [f"pupil {number}.txt" for number in range(len(texts))]
     for name, text in zip(names, texts):
         Path(name).write_text(text)
     options = [f"--{name}={value}" for name, value in [("needle", needle), ("wait", wait)] if value is not None]
     before = resource.getrusage(resource.RUSAGE_CHILDREN).ru_utime
-    output = run(*options, *names)
+    output = run(*flags, *options, *names)
     assert resource.getrusage(resource.RUSAGE_CHILDREN).ru_utime - before < 10
 
     designs, listed, turns, threaded = [read_patches(text) for text in texts], [], [], needle
@@ -154,9 +177,19 @@ def check_queue(texts, needle=None, wait=None):
 
     assert sorted(listed) == list(range(len(texts)))
     _, changes = check_totals(output, designs, turns, needle)
+    return output, listed, turns, changes
+
+
+def check_queue(texts, needle=None, wait=None):
+    output, listed, turns, changes = sew_queue(texts, needle, wait)
     assert changes <= count_changes([sew_alone(text)[1:] for text in texts], needle)
-    if len(designs) <= 8 and max(map(len, designs)) <= 10:
+    if len(turns) <= 8 and max(len(patches) for patches, _ in turns) <= 10:
         assert "No order needs fewer." in output
+
+    outward_output, outward_listed, outward_turns, _ = sew_queue(texts, needle, wait, "--outward")
+    assert outward_listed == listed
+    assert outward_turns == [(patches, outward(patches, order)) for patches, order in turns]
+    assert outward_output.splitlines()[-2:] == output.splitlines()[-2:]
 
 
 def tangled(seed):
@@ -179,6 +212,7 @@ assert check((Path(__file__).parent.parent / "examples/garden.txt").read_text())
 for count in range(2, 60, 3):
     check(scattered(count, 4, 12, 3))
 
+check(scattered(200, 1, 30, 3))  # Most patches lie over others of their own step.
 check(scattered(40, 40, 20, 3))  # Many colors compete for the same letters.
 check(scattered(150, 5, 190, 10))  # The drawings go one above the other.
 check(scattered(100, 1000, 60, 1))  # There are too many colors to draw.
