@@ -4,6 +4,21 @@ import ./design { Patch, Run }
 import ./middle
 import ./overlaps
 import ./plan { Plan }
+import ./regroup { same_threadings }
+
+// The same colors and the same patches in each step, in whatever order.
+pub spec fn same_steps(first: [Run], second: [Run]) -> Bool {
+  same_threadings(first, second)
+    and every at in 0..first.size { is_permutation(first[at].patches, second[at].patches) }
+}
+
+// Nothing differs but the order inside each step of the new order.
+pub spec fn keeps_steps(plan: Plan, usual: Plan) -> Bool {
+  plan.patches == usual.patches
+    and plan.old_runs == usual.old_runs
+    and plan.needle == usual.needle
+    and same_steps(plan.new_runs, usual.new_runs)
+}
 
 // Always goes on to the nearest patch that has nothing left to sew beneath it.
 fn nearest_first(
@@ -12,8 +27,12 @@ fn nearest_first(
   beneath: [List<Size>],
   edit is_sewn: List<Bool>,
 ) -> List<Size> {
+  claim is_permutation(result, members)
+
   var order = List<Size>(), left = members.sorted_by(index => (distances[index], index))
   while not left.is_empty() {
+    invariant is_permutation(order + left, members)
+
     at = left.find_where(index => beneath[index].all(lower => is_sewn[lower]))
       else panic("a Plan keeps its overlaps, so the earliest patch that's left is always free")
     next = left.remove(at)
@@ -25,6 +44,8 @@ fn nearest_first(
 }
 
 pub fn runs_for(plan: Plan) -> List<Run> {
+  claim same_steps(result, plan.new_runs)
+
   distances = middle.distances(plan.patches)
 
   // These come from the cells, so that an overlap which Python missed can't fail a plan that has

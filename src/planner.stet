@@ -76,6 +76,16 @@ pub fn reorder(patches: [Patch]) -> Outcome {
 
 // The same steps, each sewn from the middle outward.
 pub fn Outcome.sewn_outward(self) -> Outcome {
+  claim if succeeds {
+    outward.keeps_steps(result.plan, @plan) and result.is_fewest == @is_fewest
+  }
+
+  // It never costs a thread change.
+  claim if succeeds {
+    design.thread_changes(result.plan.new_runs, result.plan.needle)
+      == design.thread_changes(@plan.new_runs, @plan.needle)
+  }
+
   plan = Plan.checked(@plan.patches, @plan.old_runs, outward.runs_for(@plan), @plan.needle)
   Outcome { plan, is_fewest: @is_fewest }
 }

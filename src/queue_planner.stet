@@ -73,6 +73,21 @@ pub fn reorder(queue: Queue, surveys: [Survey]) -> Outcome {
 
 // The same turns and steps, each sewn from its own design's middle outward.
 pub fn Outcome.sewn_outward(self) -> Outcome {
+  claim if succeeds {
+    result.schedule.queue == @schedule.queue and result.is_fewest == @is_fewest
+  }
+
+  claim if succeeds {
+    result.schedule.turns.size == @schedule.turns.size
+      and every place, turn in result.schedule.turns {
+        turn.listed == @schedule.turns[place].listed
+          and outward.keeps_steps(turn.plan, @schedule.turns[place].plan)
+      }
+  }
+
+  // It never costs a thread change.
+  claim if succeeds { result.schedule.changes == @schedule.changes }
+
   proposals = @schedule.turns.map(turn => {
     Proposal {
       listed: turn.listed,

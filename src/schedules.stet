@@ -22,21 +22,40 @@ pub spec fn follow_on(queue: Queue, turns: [Turn]) -> Bool {
   }
 }
 
+// The same thing in terms of steps: a turn begins with the color of the last step before it.
+pub spec fn pass_on_the_needle(needle: Text?, turns: [Turn]) -> Bool {
+  every place, turn in turns {
+    turn.plan.needle
+      == if place == 0 { needle } else { turns[place - 1].plan.new_runs.last()?.color }
+  }
+}
+
 pub type Schedule {
   pub readonly queue: Queue,
   pub readonly turns: List<Turn>,
   pub readonly changes: Int,
 }
   claim @queue.allows(as_sewn(@turns)) and follow_on(@queue, @turns)
+  claim pass_on_the_needle(@queue.needle, @turns)
   claim @changes == @queue.changes_for(as_sewn(@turns))
+  claim @changes == @turns.sum(turn => thread_changes(turn.plan.new_runs, turn.plan.needle))
   claim @changes <= @queue.changes_for(@queue.old_order())
 
 // A turn that hasn't been checked.
 pub data Proposal { listed: Size, old_runs: List<Run>, new_runs: List<Run> }
 
+pub spec fn are_as_proposed(turns: [Turn], proposals: [Proposal]) -> Bool {
+  turns.size == proposals.size and every at in 0..turns.size {
+    turns[at].listed == proposals[at].listed
+      and turns[at].plan.old_runs == proposals[at].old_runs
+      and turns[at].plan.new_runs == proposals[at].new_runs
+  }
+}
+
 fn count_changes(queue: Queue, turns: [Turn]) -> Int {
   proved require follow_on(queue, turns)
   claim result == queue.changes_for(as_sewn(turns))
+  claim result == turns.sum(turn => thread_changes(turn.plan.new_runs, turn.plan.needle))
 
   var changes = 0
   for place, turn in turns {
@@ -51,14 +70,17 @@ fn count_changes(queue: Queue, turns: [Turn]) -> Int {
 
 pub fn Schedule.checked(queue: Queue, proposals: [Proposal]) -> Schedule {
   claim if succeeds { result.queue == queue }
+  claim if succeeds { are_as_proposed(result.turns, proposals) }
 
   if not queue.check_fair(proposals.map(each => each.listed)) { fail BrokenRule.fair_turns }
 
   var turns = List<Turn>(), needle = queue.needle
   for place, proposal in proposals {
-    invariant turns.size == place
-      and every at in 0..place { turns[at].listed == proposals[at].listed }
+    invariant are_as_proposed(turns, proposals[..place])
     invariant follow_on(queue, turns) and needle == queue.needle_after(as_sewn(turns), place)
+    invariant pass_on_the_needle(queue.needle, turns)
+    invariant needle
+      == if place == 0 { queue.needle } else { turns[place - 1].plan.new_runs.last()?.color }
 
     patches = queue.designs[proposal.listed]
     plan = Plan.checked(patches, proposal.old_runs, proposal.new_runs, needle)
