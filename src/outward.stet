@@ -1,8 +1,8 @@
 // Reorders each run of a finished plan, so that it's sewn from the design's middle outward. No
 // patch leaves its run, so this can't add a thread change.
 import ./design { Patch, Run }
-import ./middle
-import ./overlaps
+import ./middle { distance_of }
+import ./overlaps { overlap }
 import ./plan { Plan }
 import ./regroup { same_threadings }
 
@@ -20,6 +20,39 @@ pub spec fn keeps_steps(plan: Plan, usual: Plan) -> Bool {
     and same_steps(plan.new_runs, usual.new_runs)
 }
 
+// Of two patches that are equally near, the one with the lower number goes first.
+pub spec fn is_nearer(patches: [Patch], first: Size, second: Size) -> Bool {
+  distance_of(patches, first) < distance_of(patches, second)
+    or (distance_of(patches, first) == distance_of(patches, second) and first <= second)
+}
+
+// A patch only comes after a farther one if, at that point, one beneath it had yet to be sewn.
+pub spec fn goes_outward(patches: [Patch], order: [Size]) -> Bool {
+  every later in 0..order.size {
+    every earlier in 0..later {
+      is_nearer(patches, order[earlier], order[later]) or any between in earlier..later {
+        order[between] < order[later] and overlap(patches, order[between], order[later])
+      }
+    }
+  }
+}
+
+pub spec fn each_goes_outward(patches: [Patch], runs: [Run]) -> Bool {
+  every run in runs { goes_outward(patches, run.patches) }
+}
+
+// The same, in terms of the lists that the code works from.
+spec fn is_in_turn(distances: [i128], first: Size, second: Size) -> Bool {
+  first < distances.size
+    and second < distances.size
+    and (distances[first] < distances[second]
+      or (distances[first] == distances[second] and first <= second))
+}
+
+spec fn lies_beneath(beneath: [List<Size>], lower: Size, upper: Size) -> Bool {
+  upper < beneath.size and beneath[upper].has(lower)
+}
+
 // Always goes on to the nearest patch that has nothing left to sew beneath it.
 fn nearest_first(
   members: [Size],
@@ -27,11 +60,36 @@ fn nearest_first(
   beneath: [List<Size>],
   edit is_sewn: List<Bool>,
 ) -> List<Size> {
+  proved require beneath.size == distances.size
   claim is_permutation(result, members)
+  claim every later in 0..result.size {
+    every earlier in 0..later {
+      is_in_turn(distances, result[earlier], result[later])
+        or any between in earlier..later { lies_beneath(beneath, result[between], result[later]) }
+    }
+  }
 
   var order = List<Size>(), left = members.sorted_by(index => (distances[index], index))
   while not left.is_empty() {
     invariant is_permutation(order + left, members)
+    invariant every later in 0..left.size {
+      every earlier in 0..later { is_in_turn(distances, left[earlier], left[later]) }
+    }
+
+    invariant every index in left {
+      every earlier in 0..order.size {
+        is_in_turn(distances, order[earlier], index)
+          or (index < beneath.size and any lower in beneath[index] { is_sewn.get(lower) == false })
+          or any between in earlier..order.size { lies_beneath(beneath, order[between], index) }
+      }
+    }
+
+    invariant every later in 0..order.size {
+      every earlier in 0..later {
+        is_in_turn(distances, order[earlier], order[later])
+          or any between in earlier..later { lies_beneath(beneath, order[between], order[later]) }
+      }
+    }
 
     at = left.find_where(index => beneath[index].all(lower => is_sewn[lower]))
       else panic("a Plan keeps its overlaps, so the earliest patch that's left is always free")
@@ -45,6 +103,7 @@ fn nearest_first(
 
 pub fn runs_for(plan: Plan) -> List<Run> {
   claim same_steps(result, plan.new_runs)
+  claim each_goes_outward(plan.patches, result)
 
   distances = middle.distances(plan.patches)
 

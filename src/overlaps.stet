@@ -43,8 +43,12 @@ pub fn check_real(patches: [Patch], beneath: [List<Size>]) -> Bool {
 
 // For each patch, those that lie directly beneath one of its cells, once each and in order.
 pub fn directly_beneath(patches: [Patch]) -> List<List<Size>> {
+  claim are_real(patches, result)
+
   var direct = List<List<Size>>(), top = Map<Cell, Size>()
   for upper, patch in patches {
+    invariant every cell, lower in top { lower < upper and covers(patches, lower, cell) }
+
     direct.push(Set.of(patch.cells.filter_map(cell => top.get(cell))).keys().sorted())
     for cell in patch.cells { top[cell] = upper }
   }

@@ -80,6 +80,10 @@ pub fn Outcome.sewn_outward(self) -> Outcome {
     outward.keeps_steps(result.plan, @plan) and result.is_fewest == @is_fewest
   }
 
+  claim if succeeds {
+    outward.each_goes_outward(result.plan.patches, result.plan.new_runs)
+  }
+
   // It never costs a thread change.
   claim if succeeds {
     design.thread_changes(result.plan.new_runs, result.plan.needle)

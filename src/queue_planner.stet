@@ -85,6 +85,12 @@ pub fn Outcome.sewn_outward(self) -> Outcome {
       }
   }
 
+  claim if succeeds {
+    every turn in result.schedule.turns {
+      outward.each_goes_outward(turn.plan.patches, turn.plan.new_runs)
+    }
+  }
+
   // It never costs a thread change.
   claim if succeeds { result.schedule.changes == @schedule.changes }
 
