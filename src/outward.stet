@@ -41,7 +41,7 @@ pub spec fn each_goes_outward(patches: [Patch], runs: [Run]) -> Bool {
   every run in runs { goes_outward(patches, run.patches) }
 }
 
-// The same, in terms of the lists that the code works from.
+// These two stand for `is_nearer` and `overlap`, in terms of the lists that the code works from.
 spec fn is_in_turn(distances: [i128], first: Size, second: Size) -> Bool {
   first < distances.size
     and second < distances.size
@@ -76,18 +76,13 @@ fn nearest_first(
       every earlier in 0..later { is_in_turn(distances, left[earlier], left[later]) }
     }
 
+    // A patch that was passed over is still waiting for one beneath it, or that has been sewn
+    // since.
     invariant every index in left {
       every earlier in 0..order.size {
         is_in_turn(distances, order[earlier], index)
           or (index < beneath.size and any lower in beneath[index] { is_sewn.get(lower) == false })
           or any between in earlier..order.size { lies_beneath(beneath, order[between], index) }
-      }
-    }
-
-    invariant every later in 0..order.size {
-      every earlier in 0..later {
-        is_in_turn(distances, order[earlier], order[later])
-          or any between in earlier..later { lies_beneath(beneath, order[between], order[later]) }
       }
     }
 

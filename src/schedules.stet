@@ -58,9 +58,7 @@ fn count_changes(queue: Queue, turns: [Turn]) -> Int {
   claim result == turns.sum(turn => thread_changes(turn.plan.new_runs, turn.plan.needle))
 
   var changes = 0
-  for place, turn in turns {
-    invariant changes == queue.changes_after(as_sewn(turns), place)
-
+  for turn in turns {
     proof figures.each_run_is_a_change(turn.plan.patches, turn.plan.new_runs)
     changes += thread_changes(turn.plan.new_runs, turn.plan.needle)
   }
