@@ -59,13 +59,28 @@ The exit code is 1 for a mistake in the design, 2 for a wrong argument, a failur
 or a Python module that can't be loaded, and 3 if Python failed, or its answers or the new order
 didn't pass the checks.
 
-## Queues
-    rethread [--needle COLOR] [--wait N] DESIGN...
+## Sewing from the middle outward
+    rethread --outward DESIGN...
 
-With several designs, or either option, it plans a queue. Each design is on its own cloth and is
-sewn whole in one turn. The turns, and the patches within each, are ordered for the fewest changes
-in all, so that the thread that one pupil leaves can serve the next. Turns stay as listed unless
-moving them saves a change.
+Thin cloth puckers when it's sewn from the edges inward. With `--outward`, each step sews its
+patches nearest the middle first. Only the order inside each step changes, so it never costs a
+thread change, but the jumps may get longer, even when no change is saved. The option doesn't make a
+queue.
+
+- A design's middle is the center of the smallest upright rectangle that holds all its `#` cells. In
+  a queue, each design has its own.
+- A patch's distance is the straight line from the middle to its nearest `#` cell, so a border is
+  far away. Of two patches that are equally near, the one with the lower number comes first.
+- Patches that overlap still keep their order, even if they're of one color. So a near patch waits
+  for those beneath it, and the step goes on with the nearest that doesn't have to wait.
+
+## Queues
+    rethread [--outward] [--needle COLOR] [--wait N] DESIGN...
+
+With several designs, `--needle` or `--wait`, it plans a queue. Each design is on its own cloth and
+is sewn whole in one turn. The turns, and the patches within each, are ordered for the fewest
+changes in all, so that the thread that one pupil leaves can serve the next. Turns stay as listed
+unless moving them saves a change.
 
 - `--needle COLOR` says what's already threaded. Without it, the first threading is free.
 - `--wait N` lets no design's turn come more than N places later than it was listed. 0 keeps the
@@ -110,8 +125,14 @@ begins. `//` starts a comment.
   has fewer changes (src/search.stet and src/planner.stet). For a queue, that covers every order of
   turns that `--wait` allows (src/queue_planner.stet).
 - Shortening the jumps never makes them longer in total, and keeps the same threadings
-  (src/regroup.stet). If a design alone saves no change, they're no longer than the old order's
-  (src/planner.stet). Each jump is rounded to a hundredth of a cell before they're added up.
+  (src/regroup.stet). If a design alone saves no change, they're no longer than the old order's,
+  unless `--outward` is given (src/planner.stet). Each jump is rounded to a hundredth of a cell
+  before they're added up.
+- With `--outward`, the turns, the steps' colors, the patches in each step and the number of changes
+  are those of the plan without it (src/planner.stet and src/queue_planner.stet).
+- With `--outward`, a patch only comes after a farther one in its step, or an equally near one with
+  a higher number, if a patch beneath it had yet to be sewn at that point. Distances are exact
+  (src/outward.stet and src/middle.stet).
 - The instructions list just the order that passed the checks, with each patch's name, number and
   first cell. The numbers of changes, jumps and saved changes are what you'd count while sewing each
   order, and the jump length is the sum of its jumps (src/report.stet, src/figures.stet and
@@ -128,15 +149,16 @@ answer, or how soon.
 - Reading the designs and the options, including which spellings of a color are one thread.
 - The exit codes, and that six awkward layouts take at most about three times as long as a random
   one.
-- That Python misses no overlap, and that the search and the shortening always give an order that
-  passes. If an order doesn't, the command prints no instructions and exits with 3.
+- That Python misses no overlap, and that the search, the shortening and `--outward` always give an
+  order that passes. If an order doesn't, the command prints no instructions and exits with 3.
 - That the search gets far enough to say "No order needs fewer". It's compared with trying every
   order of up to 12 patches, and with an exact answer for three stacks of 218 patches in all.
 - That a small queue always gets "No order needs fewer", that turns only move to save a change, and
   that thirty designs take under 10 seconds. Queues of up to 4 designs are compared with trying
   every order of turns and patches.
 - That the count which a queue has to match or beat is really that of the plans that its designs get
-  alone, and that a queue which saves no change has no longer jumps than the old order.
+  alone, and that a queue which saves no change has no longer jumps than the old order, unless
+  `--outward` is given.
 - Joining a queue's turns and totals into one report, under the right file names, and that the count
   of changes is the number of "Change to" steps.
 - The straight-line length of a single jump, and that shortening gains anything. The jumps aren't
