@@ -124,10 +124,10 @@ begins. `//` starts a comment.
 - If it says "No order needs fewer", then no order that sews each patch once and keeps the overlaps
   has fewer changes (src/search.stet and src/planner.stet). For a queue, that covers every order of
   turns that `--wait` allows (src/queue_planner.stet).
-- Shortening the jumps never makes them longer in total, and keeps the same threadings
-  (src/regroup.stet). If a design alone saves no change, they're no longer than the old order's,
-  unless `--outward` is given (src/planner.stet). Each jump is rounded to a hundredth of a cell
-  before they're added up.
+- Shortening the jumps keeps the same threadings, and never makes the jumps longer in total than
+  the search left them (src/regroup.stet). If a design alone saves no change, they're no longer than
+  the old order's, unless `--outward` is given (src/planner.stet). Each jump is rounded to a
+  hundredth of a cell before they're added up.
 - With `--outward`, the turns, the steps' colors, the patches in each step and the number of changes
   are those of the plan without it (src/planner.stet and src/queue_planner.stet).
 - With `--outward`, a patch only comes after a farther one in its step, or an equally near one with
@@ -142,8 +142,9 @@ begins. `//` starts a comment.
 - Apart from help on the arguments, all that the Stet code writes to standard output is the report
   on the design or the queue that was read (src/main.stet).
 
-The proofs begin with the patches as they were read. They don't say that the command always gives an
-answer, or how soon.
+The proofs begin with the patches as they were read. They end before the numbers are put into the
+table, and before a queue's turns, totals and "No order needs fewer" are put together as one report.
+They don't say that the command always gives an answer, or how soon.
 
 **Only tested:**
 - Reading the designs and the options, including which spellings of a color are one thread.
@@ -153,16 +154,17 @@ answer, or how soon.
   order that passes. If an order doesn't, the command prints no instructions and exits with 3.
 - That the search gets far enough to say "No order needs fewer". It's compared with trying every
   order of up to 12 patches, and with an exact answer for three stacks of 218 patches in all.
-- That a small queue always gets "No order needs fewer", that turns only move to save a change, and
-  that thirty designs take under 10 seconds. Queues of up to 4 designs are compared with trying
-  every order of turns and patches.
-- That the count which a queue has to match or beat is really that of the plans that its designs get
-  alone, and that a queue which saves no change has no longer jumps than the old order, unless
-  `--outward` is given.
-- Joining a queue's turns and totals into one report, under the right file names, and that the count
-  of changes is the number of "Change to" steps.
+- That a small queue always gets "No order needs fewer", and only moves turns to save a change.
+  Queues of up to 4 designs are compared with trying every order of turns and patches. A large queue
+  can move a turn for nothing (see REVIEWS.md).
+- That thirty designs of 40 patches in 8 colors take under 10 seconds.
+- That the check against planning each design alone uses the plans that they really get alone.
+- That a queue which saves no change has no longer jumps than the old order, unless `--outward` is
+  given.
+- Putting a queue's report together, under the right file names, and that the count of changes is
+  the number of "Change to" steps.
 - The straight-line length of a single jump, and that shortening gains anything. The jumps aren't
   always the shortest possible.
-- Turning the pictures into letters, counting their cells, lining up the table, and rounding its
+- Turning the pictures into letters, counting their cells, filling in the table, and rounding its
   lengths to a tenth of a cell. A script follows the printed instructions, checks every layer of the
   result, and compares both drawings and all the numbers with it.
