@@ -51,3 +51,62 @@ With `--wait 0` it gives 697. With 26 designs the sun also goes last, and with 2
 - Links, pipes, the report piped back in, closed or full output, and a missing main.foreign.
 - 44 large inputs, with up to 40,000 patches, 16 million cells or 1,500 designs. None failed. Thirty
   designs of 40 patches in 8 colors took under a second in each of six layouts.
+
+## 2027-01-09, a second look
+The code is as it was for the review above, so that bug is still open.
+
+### Bug: thirty designs of 40 patches in 8 colors take 17 s, where 10 is the limit
+Input: a class of 30 sews a target of 40 nested squares. It's 200 cells wide, which is still small
+enough to be drawn.
+
+    python3 - > target.txt <<'END'
+    for n in range(40):
+        side = 200 - 4 * n
+        print(f"patch ring c{n % 8} at {2 * n} {2 * n}", *["#" * side] * side, sep="\n")
+    END
+    time tmp/main $(yes target.txt | head -30)
+
+The report should come within 10 s. The queue's ticket says "Thirty designs of 40 patches in 8
+colors take at most 10 seconds", whatever the patches' size. README.md lists that as tested, and
+says that the hardest that were found take about 3.
+
+The program took 17.4 to 17.9 s in three runs on an idle machine with 4 cores. It's a mild bug,
+since the report is right. Thirty different designs of 40 nested discs took 15 s, and of 40
+scattered squares took 13 s with sides of 100 cells, and 4 s with sides of 60.
+
+test/follow_instructions.py wouldn't notice this input. It limits the command's user time, which was
+under 3 s in those runs, and not the time that the class waits.
+
+### For the owner to decide
+- **"Too many orders to try them all" can hide many needless changes, and the report doesn't say how
+  many there might be.** The design that this prints gets 96 changes, though threading `order` sews
+  it with at most 79. In other such designs, adding a copy alongside, which needs no more changes,
+  took the count from 159 to 216. With 1,000 scattered squares a copy cost up to 16 more, and with
+  300 up to 3. README.md only promises the best that was found.
+
+      import random
+      r = random.Random(1)
+      order = [r.randrange(12) for _ in range(80)]
+      for x in range(80):
+          for at in sorted(r.sample(range(80), 25)):
+              print(f"patch p c{order[at]} at {x} 0\n#")
+
+- **ΚΟΚΚΙΝΟ and κόκκινο cost a thread change,** as do ECRU and écru, though Greek capitals are
+  normally written without accents. So do `３１０` and `310`. That follows the rule in NOTES.md.
+- **A Hebrew color with an unseen right-to-left mark (U+200F) after it is refused** as having a
+  control character, where most unseen characters are ignored. The message names the line.
+
+### What else was tried, with nothing found
+- 400 random queues of 9 to 12 designs of up to 14 patches, with repeats, `--needle` and `--wait`,
+  against a separate exact search. Each got the fewest changes, the fewest traded turns, "No order
+  needs fewer", and the same report twice.
+- 60 queues of 16 to 30 designs, changing one argument at a time. A longer `--wait` never cost a
+  change, and `--needle` cost at most one. Shuffling the list moved the count by at most two.
+- Starting it through a link, from PATH, from a moved or deleted folder, with an empty environment
+  or odd Python settings, beside files named like Python's modules, and 30 times at once.
+- Interrupting or killing it, and killing Python in mid-queue. No part of a report was printed, a
+  lost Python gave exit code 3, and nothing was left running. A pause of 70 s did no harm.
+- Typing at a terminal, slow and nonblocking pipes, file names that aren't UTF-8, odd numbers for
+  `--wait`, and both sides of each limit on the drawings.
+- Cross-stitch pictures and overlapping scales of 10,000 to 23,000 patches, and a class's queue of
+  smaller ones. The slowest took 24 s.
