@@ -133,3 +133,10 @@ test "sewing outward changes only the order inside each step" (
   expect contents(outcome) == contents(usual)
   expect (outcome.schedule.changes, outcome.is_fewest) == (usual.schedule.changes, usual.is_fewest)
 }
+
+test "a pupil keeps their turn among samplers of many colors, if moving it saves nothing" {
+  sampler = "a b c d e f g h i j k l m n o p q r s t u v w x y"
+  class = List.filled_by(30, listed => if listed == 1 { "y" } else { sampler })
+  schedule = planned(queue_of(class, wait: each(0, 99))).schedule
+  expect schedule.turns[1].listed == 1 and schedule.changes == 696
+}
