@@ -1,3 +1,4 @@
+import random
 import ./lengths
 import ./queues { Design }
 import ./sketches {
@@ -139,4 +140,47 @@ test "a pupil keeps their turn among samplers of many colors, if moving it saves
   class = List.filled_by(30, listed => if listed == 1 { "y" } else { sampler })
   schedule = planned(queue_of(class, wait: each(0, 99))).schedule
   expect schedule.turns[1].listed == 1 and schedule.changes == 696
+}
+
+// The fewest changes for the listed turns, if no patches overlap. Each color of a design is then
+// threaded once, and a design may begin with any of them and end with any other.
+fn fewest_side_by_side(queue: Queue) -> Int {
+  var fewest = Map.of_pairs([(queue.needle, 0)])
+  for patches in queue.designs {
+    colors = Set.of(patches.map(patch => patch.color))
+    var next = Map<Text?, Int>()
+    for needle, so_far in fewest {
+      for first in colors {
+        changes = so_far + Int(needle is not none and needle != first) + colors.size - 1
+        for last in colors {
+          if last == first and colors.size > 1 { continue }
+          edit best = next.get_or_insert(last, changes)
+          best = min(best, changes)
+        }
+      }
+    }
+
+    fewest = next
+  }
+
+  fewest.values().min() else panic("a design has a color")
+}
+
+test "a class whose patches don't overlap only moves turns if no plan for the listed ones is as good" {
+  set_time_limit(120s)
+  var rng = random.new(each(0..6))
+  var colors = List.filled_by(40, number => "color{number}")
+  designs = List.filled_by(30 - rng.below(3), _ => {
+    rng.shuffle(edit colors)
+    color_count = [1, 1, 2, 8, 25, 40][rng.below(6)]
+    Design(List.filled_by(40, x => rectangle(colors[x % color_count], x, 0)))
+  })
+
+  queue = Queue { designs, needle: if rng.below(2) == 0 { colors[0] } else { none }, wait: 0 }
+  as_listed = fewest_side_by_side(queue)
+  expect planned(queue).schedule.changes == as_listed
+
+  moved = planned(Queue { ..queue, wait: 1 + rng.below(30) }).schedule
+  expect moved.changes <= as_listed
+  expect moved.changes < as_listed or moved.turns.map(turn => turn.listed).is_sorted()
 }
