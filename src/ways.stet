@@ -17,6 +17,10 @@ const most_shares = 30
 // A design of up to this many patches is always searched in full.
 const small_design = 10
 
+// So is one of up to this many that don't overlap, in a queue of up to `most_shares` designs. It
+// may have many pairs of colors, but the search for each pair never has a choice to make.
+const small_flat_design = 40
+
 pub type Way = List<Run> where it.size > 0
 
 // `is_complete` means that no other order of the design could save the queue a change.
@@ -143,6 +147,12 @@ fn Handovers.limit_to(edit self, most_pairs: Int) {
   }
 }
 
+fn is_searched_in_full(beneath: [List<Size>], design_count: Size) -> Bool {
+  is_flat = beneath.all(lower => lower.is_empty())
+  beneath.size <= small_design
+    or (is_flat and beneath.size <= small_flat_design and design_count <= most_shares)
+}
+
 // The first way is the design's own order, and what it gets alone comes next, so that those win a
 // tie.
 pub fn find(
@@ -158,7 +168,7 @@ pub fn find(
   patches = queue.designs[listed]
   wanted = Handovers.of(queue, listed, survey.beneath)
   var tried = copy wanted, effort_each = search.default_effort
-  if patches.size > small_design {
+  if not is_searched_in_full(survey.beneath, queue.designs.size) {
     share = effort / min(queue.designs.size, most_shares)
     tried.limit_to(share / search.least_effort(patches, survey.beneath, survey.alone.runs.size))
     effort_each = share / tried.pairs()

@@ -22,8 +22,14 @@ test "a small design is searched in full, however little effort there is" {
   expect ways.words().count() == 10 * 9 and is_complete
 }
 
-test "a design with too many pairs of colors still tries the needle's, and admits to the rest" {
+test "so is a larger one whose patches don't overlap" {
   dots = "a b c d e f g h i j k"
+  (ways, is_complete) = for_first(queue_of([dots, dots]), effort: 0)
+  expect ways.words().count() == 11 * 10 and is_complete
+}
+
+test "a design with too many pairs of colors still tries the needle's, and admits to the rest" {
+  dots = "a b c d e f g h i j kk"
   expect for_first(queue_of([dots, dots], needle: "f"), effort: 0)
     == ("abcdefghijk bcdefghijka fabcdeghijk fbcdeghijka", false)
 }
