@@ -317,3 +317,53 @@ test "standard input can't have two turns" with scenarios {
     expect run_command("- -", input: heart_and_moon) == CommandResult { exit_code: 2, stderr }
   })
 }
+
+test "neighboring turns in a long queue don't trade places for nothing" with scenarios {
+  colors = Map.of(["red", "green", "blue"], color => (color[0], color))
+  listed = "rb gr gb br bg rg gr rb rb bg bg bg br gb rb br rg br rg gb".words().list()
+  sewn = "rb bg gr rg gb br rb bg gr rb bg bg gb br rb br rg gb br rg".words().list()
+
+  var stdout = ""
+  for place, pair in sewn {
+    (ground, dot) = (colors[pair[0]], colors[pair[1]])
+    threading = match place + 1 {
+      1 => "Thread the needle with {ground}"
+      12 => "Change to {ground}"
+      else => "Keep {ground} in the needle"
+    }
+
+    stdout.add("""
+      Turn {place + 1}: {pair}
+      1. {threading}, and sew:
+           ground (patch 1), starting at 0 0
+      2. Change to {dot}, and sew:
+           dot (patch 2), starting at 1 0
+
+      Old order    New order
+      {pair[..1]} {pair[1..]}          {pair[..1]} {pair[1..]}
+      Key: {pair[..1]} = {ground}, {pair[1..]} = {dot}
+
+
+      """)
+  }
+
+  stdout.add("""
+                           Old order  New order
+    Thread changes                31         21
+    Jumps                          0          0
+    Jump length, in cells        0.0        0.0
+
+    The new order saves 10 thread changes. There were too many orders to try them all.
+    The finished pictures match cell for cell (40 cells).
+
+    """)
+
+  with_tool(() => {
+    for pair in listed {
+      (ground, dot) = (colors[pair[0]], colors[pair[1]])
+      write_file(pair, "patch ground {ground} at 0 0\n##\npatch dot {dot} at 1 0\n#\n")
+    }
+
+    expect run_command(listed.join(" ")) == CommandResult { stdout }
+  })
+}
