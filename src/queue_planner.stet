@@ -5,7 +5,7 @@ import ./plan { BrokenRule }
 import ./planner { Survey }
 import ./queues { Queue }
 import ./regroup
-import ./schedules { Proposal, Schedule }
+import ./schedules { Proposal, Schedule, as_sewn }
 import ./turns { Pick }
 import ./ways
 
@@ -34,6 +34,9 @@ pub fn reorder(queue: Queue, surveys: [Survey]) -> Outcome {
   claim if succeeds {
     result.schedule.changes <= changes_one_by_one(queue, surveys)
   }
+
+  // Nobody waits for the next pupil's turn for nothing.
+  claim if succeeds { queue.trades_only_to_save(as_sewn(result.schedule.turns)) }
 
   // This is about every order of the designs' cells, whatever overlaps Python reported.
   claim if succeeds and result.is_fewest { queue.no_order_needs_fewer(result.schedule.changes) }

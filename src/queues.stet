@@ -79,6 +79,20 @@ pub spec fn Queue.no_order_needs_fewer(self, changes: Int) -> Bool {
   }
 }
 
+// The same turns, with the one at `place` sewn before the one that's ahead of it.
+pub spec fn swapped(turns: [Sewing], place: Int) -> [Sewing] {
+  if not 1 <= place < turns.size { return turns }
+  turns[..place - 1] + [turns[place], turns[place - 1]] + turns[place + 1..]
+}
+
+// Two neighboring turns are only out of listed order if swapping them would cost a change.
+pub spec fn Queue.trades_only_to_save(self, turns: [Sewing]) -> Bool {
+  every place in 1..turns.size {
+    turns[place - 1].listed <= turns[place].listed
+      or @changes_for(swapped(turns, place)) > @changes_for(turns)
+  }
+}
+
 spec fn first_numbers(count: Size) -> [Size] { range_list(0, count).map(number => Size(number)) }
 
 // The designs as listed, each in its own order.
