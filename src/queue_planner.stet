@@ -6,6 +6,7 @@ import ./planner { Survey }
 import ./queues { Queue }
 import ./regroup
 import ./schedules { Proposal, Schedule, as_sewn }
+import ./trades
 import ./turns { Pick }
 import ./ways
 
@@ -55,12 +56,13 @@ pub fn reorder(queue: Queue, surveys: [Survey]) -> Outcome {
   found = turns.fewest_changes(all_ways, queue.needle, queue.wait)
 
   // If no thread change is saved, starting from the old order keeps the jumps from getting longer.
-  picks = if found.changes < queue.old_changes() {
+  chosen = if found.changes < queue.old_changes() {
     found.picks
   } else {
     List.filled_by(surveys.size, listed => Pick { listed, way: 0 })
   }
 
+  picks = trades.undo_needless(all_ways, queue.needle, chosen)
   proposals = picks.map(pick => {
     survey = surveys[pick.listed]
     way = all_ways[pick.listed][pick.way]
@@ -69,6 +71,10 @@ pub fn reorder(queue: Queue, surveys: [Survey]) -> Outcome {
   })
 
   schedule = Schedule.checked(queue, proposals)
+  proof trades.settled_turns_trade_only_to_save(
+    schedule,
+    picks.map(pick => trades.ends_of(all_ways, pick)),
+  )
   if schedule.changes > changes_one_by_one(queue, surveys) { fail BrokenRule.worse_than_alone }
   is_fewest = has_every_way and found.is_complete and schedule.changes == found.changes
   Outcome { schedule, is_fewest }
