@@ -172,3 +172,66 @@ test "--outward keeps an overlap within a step, even if Python misses it" with s
     expect run_command("--outward -", input: layered) == usual
   })
 }
+
+test "rows whose `patch` line is commented out aren't sewn in another patch's color"
+    with scenarios {
+  with_tool(() => {
+    stray = "this row has no `patch` line or other row just above it"
+    expect run_command("-", input: "patch a red at 0 0\n#\n// patch b blue at 5 5\n###\n")
+      == refusal(1, "line 4: {stray}")
+
+    write_file("ann.txt", "patch sun yellow at 0 0\n#\n")
+    write_file(
+      "ben.txt",
+      """
+        patch roof red at 0 0
+          ##
+          //patch wall white at 0 1 // later
+          // ##
+          ##
+
+        """,
+    )
+
+    expect run_command("ann.txt ben.txt") == refusal(1, "ben.txt: line 5: {stray}")
+  })
+}
+
+test "a spare `patch` line, a note and a patch that's all commented out are passed over"
+    with scenarios {
+  input = """
+    patch roof red at 0 0
+    // patch roof blue at 0 0
+    ##
+    // patch of shade below
+    #.
+    // patch wall white at 0 2
+    // ##
+    patch door green at 0 1
+    ##
+
+    """
+
+  stdout = """
+    1. Thread the needle with red, and sew:
+         roof (patch 1), starting at 0 0
+    2. Change to green, and sew:
+         door (patch 2), starting at 0 1
+
+    Old order    New order
+    r r          r r
+    g g          g g
+    Key: r = red, g = green
+
+                           Old order  New order
+    Thread changes                 1          1
+    Jumps                          0          0
+    Jump length, in cells        0.0        0.0
+
+    The new order saves 0 thread changes. No order needs fewer.
+    The finished pictures match cell for cell (4 cells).
+
+    """
+
+  with_tool(() => { expect run_command("-", input) == CommandResult { stdout } })
+}
