@@ -141,3 +141,48 @@ test "a text counts as a color just if a design can name it" {
   patches = parsed("patch a {text} at 0 0\n#") catch _ { [] }
   expect is_color(text) == (patches.first()?.color == text)
 }
+
+// What a pupil does to a patch. A note only looks like a `patch` line.
+type Edit = keep | keep_with_spare | keep_with_note(u8) | hide_all | hide_heading
+
+const notes: List<Text> = [
+  "// patch of shade",
+  "// patch a red at 0 x",
+  "// patch a red at 0 2147483648",
+  "// patch a r\x07d at 0 0",
+  "/// patch a red at 0 0",
+  "// // patch a red at 0 0",
+  "// patch a red // at 0 0",
+  "// Patch a red at 0 0",
+  "//",
+  "// ##",
+]
+
+const comment_marks: List<Text> = ["//", "// ", "  //", "\t//\t"]
+
+test "comments never give a patch another's rows, or take its own away" (
+  edits: List<(Sketch, Edit, u8, Bool)>,
+) {
+  var lines = List<Text>(), kept = List<Sketch>(), first_stray: Int? = none
+  for (each, change, style, has_remark) in edits {
+    mark = comment_marks[Int(style) % comment_marks.size]
+    heading =
+      "patch box {each.thread.name} at {each.x} {each.y}{if has_remark { " // later" } else { "" }}"
+    is_hidden = change is :hide_all | :hide_heading
+    lines.push(if is_hidden { mark + heading } else { heading })
+    if not is_hidden { kept.push(each) }
+    if change is :keep_with_spare { lines.push("{mark}patch spare pink at 9 9") }
+    if change is :hide_heading and first_stray is none { first_stray = lines.size + 1 }
+
+    for _ in 0..each.height {
+      lines.push("{if change is :hide_all { mark } else { "" }}  {"#".repeat(each.width)}")
+      if change is :keep_with_note(choice) { lines.push(notes[Int(choice) % notes.size]) }
+    }
+  }
+
+  text = lines.join("\n")
+  match first_stray {
+    some(line_number) => expect mistake_in(text) == (line_number, :stray_row)
+    none => expect parsed(text) == sketched(kept)
+  }
+}
