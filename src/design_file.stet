@@ -55,13 +55,13 @@ pub fn is_color(text: Str) -> Bool {
   text.words().first() == text and not text.contains("//") and is_printable(text)
 }
 
-fn Draft.from_heading(line_number: Int, words: [Str], edit palette: Palette) -> Draft {
+fn Draft.from_heading(line_number: Int, words: [Str]) -> Draft {
   ["patch", name, color, "at", x_word, y_word] = words else fail Problem.bad_heading
   x = parse_coordinate(x_word) else fail Problem.bad_position
   y = parse_coordinate(y_word) else fail Problem.bad_position
   if not is_printable(name) or not is_printable(color) { fail Problem.unprintable }
 
-  Draft { line_number, name, color: palette.color_for(color), corner: Cell { x, y } }
+  Draft { line_number, name, color, corner: Cell { x, y } }
 }
 
 fn Draft.add_row(edit self, indent: Str, row: Str) {
@@ -78,12 +78,20 @@ fn Draft.add_row(edit self, indent: Str, row: Str) {
   @row_count += 1
 }
 
-fn Draft.finish(take self) -> Patch {
+fn Draft.finish(take self, edit palette: Palette) -> Patch {
   if @cells.is_empty() {
     fail Mistake { line_number: @line_number, problem: :no_cells }
   }
 
-  Patch { name: @name, color: @color, cells: @cells }
+  Patch { name: @name, color: palette.color_for(@color), cells: @cells }
+}
+
+// A `patch` line that's commented out ends the rows above it, or its own would be added to them.
+// Before the first row it's only a spare. `comment` is what follows the line's first `//`.
+fn Draft.is_ended_by(self, comment: Str) -> Bool {
+  (line, _) = comment.cut_text("//")
+  _ = Draft.from_heading(@line_number, line.words().list()) catch _ { return false }
+  @row_count > 0
 }
 
 fn read_row(edit open: Draft?, line: Str) {
@@ -107,17 +115,19 @@ pub fn parse(text: Str, edit palette: Palette) -> List<Patch> {
     }
 
     (line, comment) = whole_line.cut_text("//")
-    if line.is_blank() and comment is not none { continue }
+    if line.is_blank() and comment is some(remark) {
+      if not (open is some(draft) and draft.is_ended_by(remark)) { continue }
+    }
 
     words = line.words().list()
     is_heading = words.first() is some("patch")
     if (is_heading or words.is_empty()) and open.take() is some(draft) {
-      patches.push(draft.finish())
+      patches.push(draft.finish(edit palette))
     }
 
     {
       if is_heading {
-        open = Draft.from_heading(line_number, words, edit palette)
+        open = Draft.from_heading(line_number, words)
       } else if not words.is_empty() {
         read_row(edit open, line)
       }
@@ -126,6 +136,6 @@ pub fn parse(text: Str, edit palette: Palette) -> List<Patch> {
     }
   }
 
-  if open.take() is some(draft) { patches.push(draft.finish()) }
+  if open.take() is some(draft) { patches.push(draft.finish(edit palette)) }
   patches
 }

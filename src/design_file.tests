@@ -186,3 +186,9 @@ test "comments never give a patch another's rows, or take its own away" (
     none => expect parsed(text) == sketched(kept)
   }
 }
+
+test "a row of empty cells counts as a row, and a comment doesn't choose a thread's spelling" {
+  expect mistake_in("patch a red at 0 0\n.\n// patch b red at 0 0\n#") == (1, :no_cells)
+  expect parsed("patch a red at 0 0\n#\n// patch b weiß at 0 0\npatch c WEISS at 0 0\n#")[1].color
+    == "weiss"
+}
