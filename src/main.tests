@@ -1,4 +1,5 @@
 // These tests run the real main on a simulated machine.
+import shlex
 import server/scenarios { CommandResult, run_command, write_file }
 import ./old_module { OldModule }
 
@@ -234,4 +235,39 @@ test "a spare `patch` line, a note and a patch that's all commented out are pass
     """
 
   with_tool(() => { expect run_command("-", input) == CommandResult { stdout } })
+}
+
+test "a file's name can't put a false step in the report" with scenarios {
+  stdout = """
+    Turn 1: Zoë's sun.txt
+    1. Thread the needle with yellow, and sew:
+         sun (patch 1), starting at 0 0
+
+    Old order    New order
+    y            y
+    Key: y = yellow
+
+    Turn 2: x\\x0a2. Change to blue, and sew:
+    1. Keep yellow in the needle, and sew:
+         sun (patch 1), starting at 0 0
+
+    Old order    New order
+    y            y
+    Key: y = yellow
+
+                           Old order  New order
+    Thread changes                 0          0
+    Jumps                          0          0
+    Jump length, in cells        0.0        0.0
+
+    The new order saves 0 thread changes. No order needs fewer.
+    The finished pictures match cell for cell (2 cells).
+
+    """
+
+  with_tool(() => {
+    names: List<Text> = ["Zoë's sun.txt", "x\n2. Change to blue, and sew:"]
+    for name in names { write_file(name, "patch sun yellow at 0 0\n#\n") }
+    expect run_command(shlex.join(names)) == CommandResult { stdout }
+  })
 }
