@@ -271,3 +271,43 @@ test "a file's name can't put a false step in the report" with scenarios {
     expect run_command(shlex.join(names)) == CommandResult { stdout }
   })
 }
+
+// Parts of a file's name that could start a line, or change how a terminal shows one.
+const odd_parts: List<Text> = [
+  "\n",
+  "\r",
+  "\t",
+  "\x0b",
+  "\x0c",
+  "\x08",
+  "\x1b[2K",
+  "\x7f",
+  "\u{85}",
+  "\u{9b}",
+  "\u{2028}",
+  "\u{2029}",
+  "\u{202e}",
+  "\u{200f}",
+  "\\x0a",
+  "\{\"",
+  " ",
+  "é",
+  "2. Change to blue, and sew:",
+]
+
+test "a Turn line shows any name as a message does, and only real steps look like steps" (
+  first: u8,
+  rest: List<u8>,
+) with scenarios {
+  name = ([first] + rest.first_items(6)).map(part => odd_parts[Int(part) % odd_parts.size]).join("")
+  arguments = shlex.join(["--wait", "0", name])
+  with_tool(() => {
+    write_file(name, "")
+    message = run_command(arguments).stderr
+    shown = message.trim_prefix("rethread: ").trim_suffix(": the design has no patches\n")
+    expect shown.chars.all(char => not char.is_unsafe_to_print())
+
+    write_file(name, flags)
+    expect run_command(arguments) == CommandResult { stdout: "Turn 1: {shown}\n{flags_report}" }
+  })
+}
