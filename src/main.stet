@@ -128,9 +128,8 @@ fn run_alone(file: cli.FileOrDash, is_outward: Bool) {
   print(report.write(outcome))
 }
 
-// A file's name is printed as it was typed, even if that isn't UTF-8.
-fn queue_output(outcome: queue_planner.Outcome, files: Files) -> List<u8> {
-  system.raw_name_bytes(queue_report.write(outcome, files.map(file => "{file.text()}")))
+fn queue_output(outcome: queue_planner.Outcome, files: Files) -> Text {
+  queue_report.write(outcome, files.map(file => "{file.text()}"))
 }
 
 fn run_queue(options: Options) {

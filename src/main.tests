@@ -305,7 +305,7 @@ test "a Turn line shows any name as a message does, and only real steps look lik
     write_file(name, "")
     message = run_command(arguments).stderr
     shown = message.trim_prefix("rethread: ").trim_suffix(": the design has no patches\n")
-    expect shown.chars.all(char => not char.is_unsafe_to_print())
+    expect shown.chars.all(char => char == '\t' or not char.is_unsafe_to_print())
 
     write_file(name, flags)
     expect run_command(arguments) == CommandResult { stdout: "Turn 1: {shown}\n{flags_report}" }

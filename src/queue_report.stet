@@ -1,4 +1,5 @@
 // Writes the report on a queue: each turn as for a design alone, and then one summary.
+import system
 import ./drawing
 import ./figures { Figures, jumps_in }
 import ./lengths { jump_length }
@@ -8,8 +9,10 @@ import ./queue_planner { Outcome }
 import ./report
 import ./schedules { Schedule, Turn, as_sewn }
 
+// The name is escaped as in a message, or a line break in it could start a false step.
 fn section(number: Int, name: Str, plan: Plan) -> Text {
-  "Turn {number}: {name}\n{report.instructions(plan)}\n{drawing.draw(picture.finish(plan))}\n"
+  shown = system.unquoted_line(name)
+  "Turn {number}: {shown}\n{report.instructions(plan)}\n{drawing.draw(picture.finish(plan))}\n"
 }
 
 fn sections(turns: [Turn], names: [Text]) -> List<Text> {
