@@ -311,3 +311,32 @@ test "a Turn line shows any name as a message does, and only real steps look lik
     expect run_command(arguments) == CommandResult { stdout: "Turn 1: {shown}\n{flags_report}" }
   })
 }
+
+test "an unseen direction mark in a name, a color or --needle is ignored" with scenarios {
+  stdout = """
+    Turn 1: -
+    1. Keep red in the needle, and sew:
+         left (patch 1), starting at 0 0
+         right (patch 2), starting at 1 0
+
+    Old order    New order
+    r r r        r r r
+    Key: r = red
+
+                           Old order  New order
+    Thread changes                 0          0
+    Jumps                          1          1
+    Jump length, in cells        0.0        0.0
+
+    The new order saves 0 thread changes. No order needs fewer.
+    The finished pictures match cell for cell (3 cells).
+
+    """
+
+  with_tool(() => {
+    input = "patch left\u{200e} red\u{200f} at 0 0\n##\npatch right \u{61c}red at 1 0\n##\n"
+    expect run_command("--needle red\u{200e} -", input) == CommandResult { stdout }
+    expect run_command("-", input: "patch a red at 0 0\n#\npatch b red\u{202e} at 2 0\n#\n")
+      == refusal(1, "line 3: a name or a color can't have a control character in it")
+  })
+}
