@@ -192,3 +192,49 @@ test "a row of empty cells counts as a row, and a comment doesn't choose a threa
   expect parsed("patch a red at 0 0\n#\n// patch b weiß at 0 0\npatch c WEISS at 0 0\n#")[1].color
     == "weiss"
 }
+
+const marks: List<Text> = ["\u{200e}", "\u{200f}", "\u{61c}"]
+
+fn with_marks(word: Str, places: [u8]) -> Text {
+  var chars = word.chars.map(char => "{char}")
+  for place in places {
+    chars.insert(Int(place) / 3 % (chars.size + 1), marks[Int(place) % 3])
+  }
+
+  chars.join("")
+}
+
+// The last few are refused, with or without marks.
+const words: List<Text> = [
+  "red",
+  "אדום",
+  "أحمر",
+  "ΓΚΡΊΖΟΣ",
+  "\u{200b}",
+  "r\x07d",
+  "\u{202e}",
+  "a\u{2066}",
+]
+
+test "direction marks in a name or a color change nothing that's read" (
+  name_choice: u8,
+  color_choice: u8,
+  in_name: List<u8>,
+  in_color: List<u8>,
+  is_commented_out: Bool,
+) {
+  (name, color) = (words[Int(name_choice) % words.size], words[Int(color_choice) % words.size])
+  start = if is_commented_out { "patch a red at 0 0\n#\n// patch" } else { "patch" }
+  plain = "{start} {name} {color} at 0 0\n#"
+  marked = "{start} {with_marks(name, in_name)} {with_marks(color, in_color)} at 0 0\n#"
+  expect mistake_in(marked) == mistake_in(plain)
+  if mistake_in(plain) is none { expect parsed(marked) == parsed(plain) }
+  expect is_color(with_marks(color, in_color)) == is_color(color)
+}
+
+test "a name or a color of nothing but direction marks is refused" (first: u8, rest: List<u8>) {
+  word = with_marks("", [first] + rest)
+  expect mistake_in("patch {word} red at 0 0\n#") == (1, :unprintable)
+  expect mistake_in("patch a {word} at 0 0\n#") == (1, :unprintable)
+  expect not is_color(word)
+}
