@@ -48,18 +48,26 @@ pub fn Palette.color_for(edit self, spelling: Str) -> Text {
   @colors.get_or_insert(thread_key(spelling), unicode.lower(spelling))
 }
 
-fn is_printable(word: Str) -> Bool { word.chars.all(char => not char.is_unsafe_to_print()) }
+// Hebrew and Arabic text often carries these, and a pupil can't see them to delete them.
+fn is_direction_mark(char: Char) -> Bool { char is '\u{200e}' | '\u{200f}' | '\u{61c}' }
+
+// A name or a color without its direction marks, if that leaves something that's safe to print.
+fn printable(word: Str) -> Text? {
+  rest = unicode.split_where(word, char => is_direction_mark(char)).join("")
+  if rest.is_empty() or rest.chars.any(char => char.is_unsafe_to_print()) { none } else { rest }
+}
 
 // Whether a `patch` line could have this as its color.
 pub fn is_color(text: Str) -> Bool {
-  text.words().first() == text and not text.contains("//") and is_printable(text)
+  text.words().first() == text and not text.contains("//") and printable(text) is not none
 }
 
 fn Draft.from_heading(line_number: Int, words: [Str]) -> Draft {
-  ["patch", name, color, "at", x_word, y_word] = words else fail Problem.bad_heading
+  ["patch", name_word, color_word, "at", x_word, y_word] = words else fail Problem.bad_heading
   x = parse_coordinate(x_word) else fail Problem.bad_position
   y = parse_coordinate(y_word) else fail Problem.bad_position
-  if not is_printable(name) or not is_printable(color) { fail Problem.unprintable }
+  name = printable(name_word) else fail Problem.unprintable
+  color = printable(color_word) else fail Problem.unprintable
 
   Draft { line_number, name, color, corner: Cell { x, y } }
 }

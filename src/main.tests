@@ -335,7 +335,10 @@ test "an unseen direction mark in a name, a color or --needle is ignored" with s
 
   with_tool(() => {
     input = "patch left\u{200e} red\u{200f} at 0 0\n##\npatch right \u{61c}red at 1 0\n##\n"
-    expect run_command("--needle red\u{200e} -", input) == CommandResult { stdout }
+    for needle in ["red\u{200e}", "\u{200f}red", "r\u{61c}ed"] {
+      expect run_command("--needle {needle} -", input) == CommandResult { stdout }
+    }
+
     expect run_command("-", input: "patch a red at 0 0\n#\npatch b red\u{202e} at 2 0\n#\n")
       == refusal(1, "line 3: a name or a color can't have a control character in it")
   })
