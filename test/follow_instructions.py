@@ -4,8 +4,8 @@ import math
 import os
 import random
 import re
-import resource
 import subprocess
+import time
 from fractions import Fraction
 from itertools import groupby
 from pathlib import Path
@@ -161,9 +161,9 @@ def sew_queue(texts, needle, wait, *flags):
     for name, text in zip(names, texts):
         Path(name).write_text(text)
     options = [f"--{name}={value}" for name, value in [("needle", needle), ("wait", wait)] if value is not None]
-    before = resource.getrusage(resource.RUSAGE_CHILDREN).ru_utime
+    start = time.monotonic()
     output = run(*flags, *options, *names)
-    assert resource.getrusage(resource.RUSAGE_CHILDREN).ru_utime - before < 10
+    assert time.monotonic() - start < 10
 
     designs, listed, turns, threaded = [read_patches(text) for text in texts], [], [], needle
     for place, section in enumerate(re.split(r"\n\n(?=Turn )", output.rsplit("\n\n", 2)[0])):
