@@ -18,7 +18,8 @@ pub fn Frame.around(cells: [Cell]) -> Frame? {
 // The cells are in the order in which the needle visits them.
 pub type Cells = List<Cell> where it.size > 0
 
-pub data Patch { name: Text, color: Text, cells: Cells }
+// A patch may have hundreds of thousands of cells, so its copies share them.
+pub data Patch { name: Text, color: Text, cells: Frozen<Cells> }
 
 // What's sewn with one threading of the needle. A patch is named by its index in the design.
 pub data Run { color: Text, patches: List<Size> }

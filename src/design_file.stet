@@ -91,7 +91,7 @@ fn Draft.finish(take self, edit palette: Palette) -> Patch {
     fail Mistake { line_number: @line_number, problem: :no_cells }
   }
 
-  Patch { name: @name, color: palette.color_for(@color), cells: @cells }
+  Patch { name: @name, color: palette.color_for(@color), cells: Frozen.of(@cells) }
 }
 
 // A `patch` line that's commented out ends the rows above it, or its own would be added to them.

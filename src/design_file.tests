@@ -6,7 +6,7 @@ fn parsed(text: Str) -> List<Patch> {
   parse(text, edit palette)
 }
 
-fn cells(pairs: [(Int, Int)]) -> Cells { pairs.map(((x, y)) => Cell { x, y }) }
+fn cells(pairs: [(Int, Int)]) -> Frozen<Cells> { Frozen.of(pairs.map(((x, y)) => Cell { x, y })) }
 
 test "a patch's cells are read row by row, from its corner" {
   expect parsed("patch leaf green at 4 -1\n  .##\n  ...\n  #\npatch dot red at 0 0\n#") == [

@@ -4,7 +4,7 @@
 // above them all. The ordinary search then has to begin and end with those colors.
 part framed_orders
 
-import ./design { Patch, Run, is_change, thread_changes }
+import ./design { Cells, Patch, Run, is_change, thread_changes }
 import ./figures { changes_in, first_color, last_color }
 import ./overlaps
 import ./queues { Design }
@@ -41,7 +41,7 @@ fn with_frame(patches: Design, bottom: Str, top: Str) -> List<Patch> {
     overlaps.overlap(result, 0, index) and overlaps.overlap(result, index, patches.size + 1)
   }
 
-  cells = patches.map(patch => patch.cells[0])
+  cells = Frozen.of(Cells(patches.map(patch => patch.cells[0])))
   var framed: List<Patch> = [Patch { name: "frame", color: bottom, cells }]
   framed.extend(patches)
   framed.push(Patch { name: "frame", color: top, cells })

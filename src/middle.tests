@@ -9,7 +9,8 @@ test "the middle may fall between cells" {
 test "a patch is as near as its nearest cell, so a border is far away" {
   square = rectangle("red", -2, -2, 5, 5)
   edges = square.cells.filter(cell => max(cell.x.abs(), cell.y.abs()) == 2)
-  expect distances([square, Patch { ..square, cells: edges }, rectangle("red", 1, 1)]) == [0, 16, 8]
+  expect distances([square, Patch { ..square, cells: Frozen.of(edges) }, rectangle("red", 1, 1)])
+    == [0, 16, 8]
 }
 
 test "distances are exact across the largest design" {

@@ -2,8 +2,7 @@
 import ./sketches { Sketch, rectangle, sketched }
 
 test "only neighbors of one color are joined" {
-  patches = ["red", "red", "blue", "red"].map(color => rectangle(color, 0, 0))
-  expect OldModule.merge_neighbors(patches) == [
+  expect OldModule.merge_neighbors(["red", "red", "blue", "red"]) == [
     Run { color: "red", patches: [0, 1] },
     Run { color: "blue", patches: [2] },
     Run { color: "red", patches: [3] },
@@ -12,12 +11,12 @@ test "only neighbors of one color are joined" {
 
 test "patches that only touch don't overlap" {
   patches = [rectangle("red", 0, 0, 2), rectangle("red", 2, 0), rectangle("red", 1, 0, 2)]
-  expect OldModule.find_overlaps(patches) == [[], [], [0, 1]]
+  expect OldModule.find_overlaps(shapes_of(patches)) == [[], [], [0, 1]]
 }
 
 test "it finds just the patches that are directly beneath each one" (sketches: List<Sketch>) {
   patches = sketched(sketches)
-  overlaps = OldModule.find_overlaps(patches)
+  overlaps = OldModule.find_overlaps(shapes_of(patches))
   expect overlaps.size == patches.size
   for index, patch in patches {
     beneath = patch.cells.filter_map(cell => {
@@ -26,4 +25,11 @@ test "it finds just the patches that are directly beneath each one" (sketches: L
 
     expect overlaps[index].map(each => Int(each)) == Set.of(beneath).keys().sorted()
   }
+}
+
+test "cells reach Python whole, however far out they are" {
+  edge = 1 << 31
+  places = [(-edge, -1), (edge, -1), (-1, -edge), (-1, edge), (-edge, -1), (-1, edge)]
+  patches = places.map(((x, y)) => rectangle("red", x, y))
+  expect OldModule.find_overlaps(shapes_of(patches)) == [[], [], [], [], [0], [3]]
 }

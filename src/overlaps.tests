@@ -16,7 +16,12 @@ test "only a pair that shares a cell is accepted, and only with the earlier patc
 }
 
 test "a patch in the hole of another doesn't overlap it" {
-  ring = Patch { name: "ring", color: "red", cells: [Cell { x: 0, y: 0 }, Cell { x: 2, y: 0 }] }
+  ring = Patch {
+    name: "ring",
+    color: "red",
+    cells: Frozen.of([Cell { x: 0, y: 0 }, Cell { x: 2, y: 0 }]),
+  }
+
   expect not check_real([ring, rectangle("blue", 1, 0)], [[], [0]])
   expect check_real([ring, rectangle("blue", 2, 0)], [[], [0]])
 }

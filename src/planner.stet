@@ -22,7 +22,7 @@ pub data ImpossibleOverlaps {}
 fn find_overlaps(patches: [Patch]) -> List<List<Size>> {
   claim if succeeds { overlaps.are_real(patches, result) }
 
-  beneath = tasks.isolated(() => OldModule.find_overlaps(patches))
+  beneath = tasks.isolated(() => OldModule.find_overlaps(old_module.shapes_of(patches)))
   if not overlaps.check_real(patches, beneath) { fail ImpossibleOverlaps {} }
   overlaps.only_direct(patches, beneath)
 }
@@ -43,7 +43,7 @@ pub spec fn Survey.is_for(self, patches: [Patch]) -> Bool {
 pub fn Survey.of(patches: [Patch]) -> Survey {
   claim if succeeds { result.is_for(patches) }
 
-  old_runs = tasks.isolated(() => OldModule.merge_neighbors(patches))
+  old_runs = tasks.isolated(() => OldModule.merge_neighbors(patches.map(patch => patch.color)))
   if not rules.check_old_order(patches, old_runs) { fail BrokenRule.old_order }
 
   beneath = find_overlaps(patches)

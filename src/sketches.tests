@@ -10,7 +10,7 @@ pub data Sketch { thread: Thread, x: Offset, y: Offset, width: Side, height: Sid
 
 pub fn rectangle(color: Str, x: Int, y: Int, width: Int = 1, height: Int = 1) -> Patch {
   cells = List.filled_by(width * height, at => Cell { x: x + at % width, y: y + at / width })
-  Patch { name: "box", color, cells }
+  Patch { name: "box", color, cells: Frozen.of(cells) }
 }
 
 pub fn sketched(sketches: [Sketch]) -> List<Patch> {
