@@ -1,4 +1,5 @@
 // Writes the report on a queue: each turn as for a design alone, and then one summary.
+import parallel
 import system
 import ./drawing
 import ./figures { Figures, jumps_in }
@@ -9,27 +10,31 @@ import ./queue_planner { Outcome }
 import ./report
 import ./schedules { Schedule, Turn, as_sewn }
 
+// A turn's part of the report, and how many cells its pictures have.
+data Section { text: Text, cells: Int }
+
 // The name is escaped as in a message, or a line break in it could start a false step.
-fn section(number: Int, name: Str, plan: Plan) -> Text {
+fn section(number: Int, name: Str, plan: Plan) -> Section {
   shown = system.unquoted_line(name)
-  "Turn {number}: {shown}\n{report.instructions(plan)}\n{drawing.draw(picture.finish(plan))}\n"
+  finished = picture.finish(plan)
+  Section {
+    text: "Turn {number}: {shown}\n{report.instructions(plan)}\n{drawing.draw(finished)}\n",
+    cells: report.matching_cells(finished),
+  }
 }
 
-fn sections(turns: [Turn], names: [Text]) -> List<Text> {
+fn sections(turns: [Turn], names: [Text]) -> List<Section> {
   proved require every turn in turns { turn.listed < names.size }
   claim result.size == turns.size and every place in 0..turns.size {
     result[place] == section(place + 1, names[turns[place].listed], turns[place].plan)
   }
 
-  var texts = List<Text>()
-  for place, turn in turns {
-    texts.push(section(place + 1, names[turn.listed], turn.plan))
-  }
-
-  texts
+  parallel.filled_by(turns.size, place => {
+    section(place + 1, names[turns[place].listed], turns[place].plan)
+  })
 }
 
-data Totals { before: Figures, after: Figures, cells: Int }
+data Totals { before: Figures, after: Figures }
 
 // Moving from one cloth to the next isn't a jump, so the jumps are just those within each turn.
 fn Totals.of(schedule: Schedule) -> Totals {
@@ -50,15 +55,14 @@ fn Totals.of(schedule: Schedule) -> Totals {
   claim result.after.length == turns.sum(turn => jump_length(turn.plan.patches, turn.plan.new_runs))
 
   var before = Figures { changes: schedule.queue.old_changes(), jumps: 0, length: 0 }
-  var after = Figures { changes: schedule.changes, jumps: 0, length: 0 }, cells = 0
+  var after = Figures { changes: schedule.changes, jumps: 0, length: 0 }
   for turn in schedule.turns {
     plan = turn.plan
     before.add_jumps(Figures.of(plan.patches, plan.old_runs))
     after.add_jumps(Figures.of(plan.patches, plan.new_runs))
-    cells += report.matching_cells(picture.finish(plan))
   }
 
-  Totals { before, after, cells }
+  Totals { before, after }
 }
 
 // `names` has each design's name, as the designs are listed.
@@ -66,6 +70,7 @@ pub fn write(outcome: Outcome, names: [Text]) -> Text {
   require names.size == outcome.schedule.queue.designs.size
 
   totals = Totals.of(outcome.schedule)
-  sections(outcome.schedule.turns, names).join("")
-    + report.summary(totals.before, totals.after, outcome.is_fewest, totals.cells)
+  parts = sections(outcome.schedule.turns, names)
+  parts.map(each => each.text).join("")
+    + report.summary(totals.before, totals.after, outcome.is_fewest, parts.sum(each => each.cells))
 }
