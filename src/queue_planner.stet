@@ -1,4 +1,5 @@
 // Takes a queue through the searches for ways and turns, the shorter jumps and the checks.
+import parallel
 import ./design { thread_changes }
 import ./outward
 import ./plan { BrokenRule }
@@ -42,17 +43,9 @@ pub fn reorder(queue: Queue, surveys: [Survey]) -> Outcome {
   // This is about every order of the designs' cells, whatever overlaps Python reported.
   claim if succeeds and result.is_fewest { queue.no_order_needs_fewer(result.schedule.changes) }
 
-  var all_ways = List<List<ways.Way>>(), has_every_way = true
-  for listed, survey in surveys {
-    invariant if has_every_way {
-      every done in 0..listed { ways.are_enough(all_ways[done], queue, done) }
-    }
-
-    found_ways = ways.find(queue, listed, survey)
-    if not found_ways.is_complete { has_every_way = false }
-    all_ways.push(found_ways.all)
-  }
-
+  found_ways = parallel.filled_by(surveys.size, listed => ways.find(queue, listed, surveys[listed]))
+  has_every_way = found_ways.all(each => each.is_complete)
+  all_ways = found_ways.map(each => each.all)
   found = turns.fewest_changes(all_ways, queue.needle, queue.wait)
 
   // If no thread change is saved, starting from the old order keeps the jumps from getting longer.
@@ -103,7 +96,7 @@ pub fn Outcome.sewn_outward(self) -> Outcome {
   // It never costs a thread change.
   claim if succeeds { result.schedule.changes == @schedule.changes }
 
-  proposals = @schedule.turns.map(turn => {
+  proposals = parallel.map(@schedule.turns, turn => {
     Proposal {
       listed: turn.listed,
       old_runs: turn.plan.old_runs,

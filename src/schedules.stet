@@ -1,4 +1,5 @@
 // A queue with a plan for each turn. As with a Plan, the claims say that none can skip the checks.
+import parallel
 import ./design { Run, thread_changes }
 import ./figures
 import ./plan { BrokenRule, Plan }
@@ -66,25 +67,44 @@ fn count_changes(queue: Queue, turns: [Turn]) -> Int {
   changes
 }
 
+// Proofs only know the results of a parallel loop that can't fail.
+type Verdict = passed(Turn) | broke(BrokenRule)
+
+fn check_turn(queue: Queue, proposal: Proposal, needle: Text?) -> Verdict {
+  Proposal { listed, old_runs, new_runs } = proposal
+  plan = Plan.checked(queue.designs[listed], old_runs, new_runs, needle) catch rule {
+    return :broke(rule)
+  }
+
+  :passed(Turn { listed, plan })
+}
+
 pub fn Schedule.checked(queue: Queue, proposals: [Proposal]) -> Schedule {
   claim if succeeds { result.queue == queue }
   claim if succeeds { are_as_proposed(result.turns, proposals) }
 
   if not queue.check_fair(proposals.map(each => each.listed)) { fail BrokenRule.fair_turns }
 
-  var turns = List<Turn>(), needle = queue.needle
-  for place, proposal in proposals {
-    invariant are_as_proposed(turns, proposals[..place])
-    invariant follow_on(queue, turns) and needle == queue.needle_after(as_sewn(turns), place)
-    invariant pass_on_the_needle(queue.needle, turns)
-    invariant needle
-      == if place == 0 { queue.needle } else { turns[place - 1].plan.new_runs.last()?.color }
+  verdicts = parallel.filled_by(proposals.size, place => {
+    needle = if place == 0 { queue.needle } else { proposals[place - 1].new_runs.last()?.color }
+    check_turn(queue, proposals[place], needle)
+  })
 
-    patches = queue.designs[proposal.listed]
-    plan = Plan.checked(patches, proposal.old_runs, proposal.new_runs, needle)
-    proof figures.each_run_is_a_change(plan.patches, plan.new_runs)
-    needle = plan.new_runs.last()?.color
-    turns.push(Turn { listed: proposal.listed, plan })
+  var turns = List<Turn>()
+  for place, verdict in verdicts {
+    invariant turns.size == place
+      and every done in 0..place { verdicts[done] == :passed(turns[done]) }
+
+    match verdict {
+      :passed(turn) => turns.push(turn)
+      :broke(rule) => fail rule
+    }
+  }
+
+  prove every place, turn in turns {
+    queue.needle_after(as_sewn(turns), place + 1) == turn.plan.new_runs.last()?.color
+  } by {
+    figures.each_run_is_a_change(turn.plan.patches, turn.plan.new_runs)
   }
 
   changes = count_changes(queue, turns)
