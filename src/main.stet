@@ -2,6 +2,7 @@
 import cli
 import glue
 import io
+import parallel
 import system
 import tasks
 import ./design_file { Palette }
@@ -132,6 +133,29 @@ fn queue_output(outcome: queue_planner.Outcome, files: Files) -> Text {
   queue_report.write(outcome, files.map(file => "{file.text()}"))
 }
 
+// Python answers for one design at a time, so that a crash is blamed on the right file. The rest is
+// done on all cores.
+fn survey_each(queue: Queue, files: Files) -> List<Survey> {
+  claim if succeeds { queue_planner.are_for(result, queue) }
+
+  labels = files.map(file => "{file.text()}: ")
+  var answers = List<planner.Answers>()
+  for listed, patches in queue.designs {
+    answers.push(planning(labels[listed], () => planner.ask_python(patches)))
+  }
+
+  found = parallel.filled_by(
+    queue.designs.size,
+    listed => Survey.from_answers(queue.designs[listed], answers[listed]),
+  )
+  var surveys = List<Survey>()
+  for listed, survey in found {
+    surveys.push(planning(labels[listed], () => survey else fail planner.ImpossibleOverlaps {}))
+  }
+
+  surveys
+}
+
 fn run_queue(options: Options) {
   // It prints nothing but the report on the queue that it read, and prints that once.
   claim before io.write_stdout(text) {
@@ -155,11 +179,7 @@ fn run_queue(options: Options) {
   }
 
   queue = read_queue(options)
-  var surveys = List<Survey>()
-  for listed, patches in queue.designs {
-    surveys.push(planning("{options.designs[listed].text()}: ", () => Survey.of(patches)))
-  }
-
+  surveys = survey_each(queue, options.designs)
   var outcome = planning("", () => queue_planner.reorder(queue, surveys))
   if options.outward { outcome = planning("", () => outcome.sewn_outward()) }
   print(queue_output(outcome, options.designs))

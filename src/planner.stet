@@ -19,12 +19,15 @@ pub data Outcome { plan: Plan, is_fewest: Bool }
 
 pub data ImpossibleOverlaps {}
 
-fn find_overlaps(patches: [Patch]) -> List<List<Size>> {
-  claim if succeeds { overlaps.are_real(patches, result) }
+// What Python says of a design. `reported` is its overlaps, which have yet to be checked.
+pub type Answers { old_runs: List<Run>, reported: List<List<Size>> }
 
-  beneath = tasks.isolated(() => OldModule.find_overlaps(old_module.shapes_of(patches)))
-  if not overlaps.check_real(patches, beneath) { fail ImpossibleOverlaps {} }
-  overlaps.only_direct(patches, beneath)
+pub fn ask_python(patches: [Patch]) -> Answers {
+  old_runs = tasks.isolated(() => OldModule.merge_neighbors(patches.map(patch => patch.color)))
+  if not rules.check_old_order(patches, old_runs) { fail BrokenRule.old_order }
+
+  reported = tasks.isolated(() => OldModule.find_overlaps(old_module.shapes_of(patches)))
+  Answers { old_runs, reported }
 }
 
 // A design with Python's answers, and the runs that it gets alone, before their jumps are
@@ -40,18 +43,25 @@ pub spec fn Survey.is_for(self, patches: [Patch]) -> Bool {
     and if @alone.is_fewest { figures.no_order_needs_fewer(patches, @alone.runs.size - 1) }
 }
 
-pub fn Survey.of(patches: [Patch]) -> Survey {
-  claim if succeeds { result.is_for(patches) }
+// Returns none if an overlap isn't real.
+pub fn Survey.from_answers(patches: [Patch], answers: Answers) -> Survey? {
+  claim if result is some(survey) { survey.is_for(patches) }
 
-  old_runs = tasks.isolated(() => OldModule.merge_neighbors(patches.map(patch => patch.color)))
-  if not rules.check_old_order(patches, old_runs) { fail BrokenRule.old_order }
+  Answers { old_runs, reported } = answers
+  if not overlaps.check_real(patches, reported) { return none }
 
-  beneath = find_overlaps(patches)
+  beneath = overlaps.only_direct(patches, reported)
   var alone = search.fewest_changes(patches, beneath)
 
   // If no thread change is saved, starting from the old order keeps the jumps from getting longer.
   if alone.runs.size >= old_runs.size { alone.runs = old_runs }
   Survey { old_runs, beneath, alone }
+}
+
+pub fn Survey.of(patches: [Patch]) -> Survey {
+  claim if succeeds { result.is_for(patches) }
+
+  Survey.from_answers(patches, ask_python(patches)) else fail ImpossibleOverlaps {}
 }
 
 pub fn reorder(patches: [Patch]) -> Outcome {

@@ -79,5 +79,5 @@ test "the search gets the same overlaps however Python lists them" (
   }
 
   OldModule.find_overlaps.answer_next(listed)
-  expect find_overlaps(patches) == direct
+  expect Survey.of(patches).beneath == direct
 }
