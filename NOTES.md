@@ -1,10 +1,7 @@
 # Notes
 
 ## Open questions
-- With `--outward`, may a patch go before one of its own color that lies beneath it? The ticket asks
-  for the nearest first, and doesn't mention overlaps. Rule 3 and SPEC.md keep them in order, so for
-  now the upper patch waits, even if it's nearer. The picture would be the same either way, but the
-  other patch's stitches would end up on top.
+None.
 
 ## Rules that must always hold
 1. Every patch is sewn exactly once.

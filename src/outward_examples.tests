@@ -332,3 +332,42 @@ test "a mistaken design is refused as usual" with scenarios {
     expect run_command("--outward bad.txt") == CommandResult { exit_code: 1, stderr }
   })
 }
+
+test "a patch waits for one beneath it, even of its own color" with scenarios {
+  input = """
+    patch leaf green at 0 0
+    ###
+    patch vein green at 2 0
+    ###
+    patch bud green at 7 0
+    #
+    patch tip green at 10 0
+    #
+
+    """
+
+  stdout = """
+    1. Thread the needle with green, and sew:
+         bud (patch 3), starting at 7 0
+         leaf (patch 1), starting at 0 0
+         vein (patch 2), starting at 2 0
+         tip (patch 4), starting at 10 0
+
+    Old order                New order
+    g g g g g . . g . . g    g g g g g . . g . . g
+    Key: g = green
+
+                           Old order  New order
+    Thread changes                 0          0
+    Jumps                          3          3
+    Jump length, in cells        6.0       13.0
+
+    The new order saves 0 thread changes. No order needs fewer.
+    The finished pictures match cell for cell (7 cells).
+
+    """
+
+  with_tool(() => {
+    expect run_command("--outward -", input) == CommandResult { stdout }
+  })
+}
