@@ -22,6 +22,10 @@ None.
 12. With `--outward`, the turns, the steps' colors and the patches in each step are just those
     without it, so it never costs a thread change.
 13. The table's jumps are those of the order that's printed.
+14. No two neighboring turns have traded places for nothing, however large the queue.
+15. Rows that I cut off by commenting out their `patch` line are never added to a patch that already
+    has rows.
+16. Every line of the report that begins like a step is a real step.
 
 ## Other rules
 - Threading an empty needle doesn't count as a change.
@@ -38,8 +42,10 @@ None.
   with nothing left to sew beneath them. The lower number wins a tie. A far patch isn't brought
   forward because a near one is waiting for it.
 - Hidden cells count toward a design's middle and a patch's distance, like any other `#`.
-- Turns stay as listed unless moving them saves a change. Of the orders that are found to save as
-  many, the one in which the fewest pairs of designs trade places is chosen.
+- Of the orders of turns that are found to save the most changes, the one in which the fewest pairs
+  of designs trade places is chosen.
+- When two neighboring turns are put back in listed order, a turn that would then need more changes
+  than its design's own order is sewn in that order.
 - A turn may have one more step than its design's old order, if it starts with the thread that's in
   the needle and so can end with the one that the next turn needs.
 - `--wait` takes a whole number of any size. A `--needle` color that starts with a dash is written
@@ -55,10 +61,12 @@ None.
 - Patches may share a name. The instructions also number them from 1, in the file's order.
 - Designs are plain text. Machine formats, such as DST and PES, aren't read or written.
 - X and Y are whole numbers from -2147483648 to 2147483647.
-- A blank line ends a patch's rows. A line that has only a comment doesn't.
+- A blank line ends a patch's rows. A line that has only a comment doesn't, unless it's a correct
+  `patch` line without its first `//` and the patch has a row, even one with no `#`.
 - Lines end with LF or CR LF. One with another kind of break inside it, such as a lone CR, is
   refused.
 - A design with no patches, a patch with no cells, and a control character in a name or a color are
-  refused.
+  refused. So is a name or a color of nothing but direction marks.
+- A tab in a file's name is printed as it is. Bytes that aren't UTF-8 are shown as in `\x{ff}`.
 - Pictures are drawn if they're at most 200 cells each way and show at most 62 colors. Others are
   still compared. They go side by side if that fits in 100 columns.

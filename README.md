@@ -79,8 +79,7 @@ queue.
 
 With several designs, `--needle` or `--wait`, it plans a queue. Each design is on its own cloth and
 is sewn whole in one turn. The turns, and the patches within each, are ordered for the fewest
-changes in all, so that the thread that one pupil leaves can serve the next. Turns stay as listed
-unless moving them saves a change.
+changes in all, so that the thread that one pupil leaves can serve the next.
 
 - `--needle COLOR` says what's already threaded. Without it, the first threading is free.
 - `--wait N` lets no design's turn come more than N places later than it was listed. 0 keeps the
@@ -90,17 +89,31 @@ unless moving them saves a change.
 The report gives each turn's instructions and drawings under a line such as `Turn 1: ann.txt`, and
 then the totals. The old order is the designs as listed, each in its own order, from the same
 needle. Moving from one cloth to the next isn't a jump. If a design is mistaken or can't be read,
-nothing is planned, and the message names the first such file.
+nothing is planned, and the message names the first such file. In a message or a `Turn` line, a
+control character in a file's name is escaped, so a line break is `\x0a`.
 
 Up to 8 designs of up to 10 patches each always get the fewest changes. A larger queue may get the
-best that was found, and then says so. Thirty designs of 40 patches in 8 colors usually take under a
-second, and the hardest that we found take about 3.
+best that was found, and then says so.
+
+Turns stay as listed unless moving them saves a change. In a small queue, or one of up to 30 designs
+of up to 40 patches of which none overlap, they only move if no plan for the listed turns does as
+well. Other large queues compare with the best plan that was found for the listed turns. In a queue
+of any size, two neighboring turns are only out of listed order if swapping them, each sewn as
+printed, would cost a change.
+
+Thirty designs of 40 patches in 8 colors, with up to 700,000 `#` cells each, take at most 10 seconds
+by the clock. On 4 cores, designs of that many cells take 5 to 8, mostly in the old module, and
+those with small patches usually take under a second.
 
 ## Design files
 List the patches from the bottom layer up. Each begins with `patch NAME COLOR at X Y`, where the
 name and the color are one word each, X counts to the right and Y counts down. Its rows follow, all
 indented alike, with `#` for a cell to sew and `.` for one to leave. X Y is where the first row
-begins. `//` starts a comment.
+begins. The unseen direction marks U+200E, U+200F and U+061C are ignored in a name, a color and
+`--needle`, and aren't printed.
+
+`//` starts a comment. A commented-out `patch` line ends the rows of the patch above it, so its own
+rows are refused unless they're commented out too. Above a patch's first row, it's just a spare.
 
 ## How far to trust it
 **Checked on every run,** before any instruction is printed:
@@ -119,6 +132,8 @@ begins. `//` starts a comment.
   orders that follow those rules (src/overlaps.stet, src/rules.stet and src/plan.stet).
 - A queue that passes gives each design one whole turn in time, and has no more changes than the old
   order. Each turn's steps start from the thread that's really in the needle (src/schedules.stet).
+- Two neighboring turns are only out of listed order if swapping them, each sewn in the same order
+  of patches, would give the queue more changes (src/queue_planner.stet and src/trades.stet).
 - Any order that passes gives the same finished picture as the old one, cell for cell, where a cell
   shows the color of the last patch that's sewn over it (src/picture.stet).
 - If it says "No order needs fewer", then no order that sews each patch once and keeps the overlaps
@@ -147,22 +162,26 @@ table, and before a queue's turns, totals and "No order needs fewer" are put tog
 They don't say that the command always gives an answer, or how soon.
 
 **Only tested:**
-- Reading the designs and the options, including which spellings of a color are one thread.
+- Reading the designs and the options, including which spellings of a color are one thread, and
+  which comments end a patch's rows.
 - The exit codes, and that six awkward layouts take at most about three times as long as a random
   one.
-- That Python misses no overlap, and that the search, the shortening and `--outward` always give an
-  order that passes. If an order doesn't, the command prints no instructions and exits with 3.
+- That Python misses no overlap, and that the search, putting turns back, the shortening and
+  `--outward` always give an order that passes. If an order doesn't, the command prints no
+  instructions and exits with 3.
 - That the search gets far enough to say "No order needs fewer". It's compared with trying every
   order of up to 12 patches, and with an exact answer for three stacks of 218 patches in all.
 - That a small queue always gets "No order needs fewer", and only moves turns to save a change.
-  Queues of up to 4 designs are compared with trying every order of turns and patches. A large queue
-  can move a turn for nothing (see REVIEWS.md).
-- That thirty designs of 40 patches in 8 colors take under 10 seconds.
+  Queues of up to 4 designs are compared with trying every order of turns and patches.
+- That up to 30 designs of up to 40 patches, none overlapping, get the best plan for their listed
+  turns, or a better one.
+- That thirty designs of 40 patches in 8 colors take under 10 seconds. test/large_patches.py times
+  nested squares of nearly 700,000 cells, and slow/large_layouts.py six other layouts.
 - That the check against planning each design alone uses the plans that they really get alone.
 - That a queue which saves no change has no longer jumps than the old order, unless `--outward` is
   given.
-- Putting a queue's report together, under the right file names, and that the count of changes is
-  the number of "Change to" steps.
+- Putting a queue's report together, under the right file names, that no name can start a false
+  step, and that the count of changes is the number of "Change to" steps.
 - The straight-line length of a single jump, and that shortening gains anything. The jumps aren't
   always the shortest possible.
 - Turning the pictures into letters, counting their cells, filling in the table, and rounding its

@@ -1,4 +1,6 @@
 # Reviews
+Each describes the program as it was then. Both bugs below have since been fixed, as have the
+needless trades, the commented-out `patch` line, the file names and the right-to-left mark.
 
 ## 2027-01-09, after `--outward` was added
 
