@@ -32,6 +32,8 @@ None.
 - Patches overlap only if they share a cell. Touching at an edge doesn't count, and an old module
   that lists such a pair is refused with exit code 3.
 - legacy/patch_order.py stands in for the class's old module, and was written from the spec.
+- The old module may be given a large design in pieces, one call for each. Every cell is in just one
+  piece, and a patch with no cells there has an empty shape.
 - Overlapping patches keep their order even if they have the same color.
 - A patch that ends up completely hidden is still sewn.
 - A patch is sewn row by row, from its top left cell to its bottom right one. A jump is the straight

@@ -1,6 +1,7 @@
 """The Python side of old_module.stet."""
 import gc
 import struct
+from functools import reduce
 
 import patch_order
 from stet import Run
@@ -9,8 +10,16 @@ from stet import Run
 gc.set_threshold(1_000_000)
 
 
-def find_overlaps(shapes: list[bytes]) -> list[list[int]]:
-    return patch_order.find_overlaps(list(struct.iter_unpack("<qq", shape)) for shape in shapes)
+def overlaps_in(piece):
+    return patch_order.find_overlaps(list(struct.iter_unpack("<qq", shape)) for shape in piece)
+
+
+def joined(overlaps, more):
+    return [sorted({*first, *second}) for first, second in zip(overlaps, more, strict=True)]
+
+
+def find_overlaps(pieces: list[list[bytes]]) -> list[list[int]]:
+    return reduce(joined, map(overlaps_in, pieces))
 
 
 def merge_neighbors(colors: list[str]) -> list[Run]:

@@ -11,12 +11,12 @@ test "only neighbors of one color are joined" {
 
 test "patches that only touch don't overlap" {
   patches = [rectangle("red", 0, 0, 2), rectangle("red", 2, 0), rectangle("red", 1, 0, 2)]
-  expect OldModule.find_overlaps(shapes_of(patches)) == [[], [], [0, 1]]
+  expect OldModule.find_overlaps(pieces_of(patches)) == [[], [], [0, 1]]
 }
 
 test "it finds just the patches that are directly beneath each one" (sketches: List<Sketch>) {
   patches = sketched(sketches)
-  overlaps = OldModule.find_overlaps(shapes_of(patches))
+  overlaps = OldModule.find_overlaps(pieces_of(patches))
   expect overlaps.size == patches.size
   for index, patch in patches {
     beneath = patch.cells.filter_map(cell => {
@@ -31,5 +31,16 @@ test "cells reach Python whole, however far out they are" {
   edge = 1 << 31
   places = [(-edge, -1), (edge, -1), (-1, -edge), (-1, edge), (-edge, -1), (-1, edge)]
   patches = places.map(((x, y)) => rectangle("red", x, y))
-  expect OldModule.find_overlaps(shapes_of(patches)) == [[], [], [], [], [0], [3]]
+  expect OldModule.find_overlaps(pieces_of(patches)) == [[], [], [], [], [0], [3]]
+}
+
+test "it finds the same overlaps in however many pieces it's given the cloth" (
+  sketches: List<Sketch>,
+  extra_pieces: u8,
+) {
+  patches = sketches.map(
+    each => rectangle(each.thread.name, each.x - 3, each.y - 3, each.width, each.height)
+  )
+  expect OldModule.find_overlaps(dealt(patches, 1 + Int(extra_pieces) % 9))
+    == OldModule.find_overlaps(dealt(patches, 1))
 }

@@ -26,7 +26,7 @@ pub fn ask_python(patches: [Patch]) -> Answers {
   old_runs = tasks.isolated(() => OldModule.merge_neighbors(patches.map(patch => patch.color)))
   if not rules.check_old_order(patches, old_runs) { fail BrokenRule.old_order }
 
-  reported = tasks.isolated(() => OldModule.find_overlaps(old_module.shapes_of(patches)))
+  reported = tasks.isolated(() => OldModule.find_overlaps(old_module.pieces_of(patches)))
   Answers { old_runs, reported }
 }
 

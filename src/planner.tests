@@ -66,7 +66,7 @@ test "the search gets the same overlaps however Python lists them" (
 ) {
   patches = sketched(sketches)
   real = all_overlaps(patches)
-  direct = OldModule.find_overlaps(old_module.shapes_of(patches))
+  direct = OldModule.find_overlaps(old_module.pieces_of(patches))
 
   // Any real pair may be listed, at any place and any number of times.
   var listed = copy direct

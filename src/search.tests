@@ -116,7 +116,7 @@ test "a design with hundreds of patches gets the fewest changes there are, and i
     fewest = fewest_for_stacks(words[0], words[1], words[2])
 
     // Listing every pair in a stack, as `checked_search` does, would use up the search's effort.
-    beneath = OldModule.find_overlaps(old_module.shapes_of(patches))
+    beneath = OldModule.find_overlaps(old_module.pieces_of(patches))
     found = fewest_changes(patches, beneath)
     _ = Plan.checked(patches, own_order(patches), found.runs)
     expect found.is_fewest and found.runs.size == fewest
