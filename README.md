@@ -102,7 +102,7 @@ of any size, two neighboring turns are only out of listed order if swapping them
 printed, would cost a change.
 
 Thirty designs of 40 patches in 8 colors, with up to 700,000 `#` cells each, take at most 10 seconds
-by the clock. On 4 cores, designs of that many cells take 5 to 7 if the machine is otherwise
+by the clock. On 4 cores, designs of that many cells take 5 to 8 if the machine is otherwise
 idle, over half of it in the old module. Those with small patches usually take under a second.
 
 ## Design files
