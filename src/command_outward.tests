@@ -1,6 +1,7 @@
-// The examples from the request for --outward, run through the real main.
+// The whole command, with --outward.
 import server/scenarios { CommandResult, run_command, write_file }
-import ./main
+import ./command { with_tool }
+import ./old_module { OldModule }
 
 const beads = """
   patch one red at 0 0
@@ -15,8 +16,6 @@ const beads = """
     #
 
   """
-
-fn with_tool(scene: fn()) { scenarios.run(main.main, autostart: false, scene) }
 
 test "beads are sewn from the middle one outward" with scenarios {
   stdout = """
@@ -44,6 +43,35 @@ test "beads are sewn from the middle one outward" with scenarios {
   with_tool(() => {
     write_file("beads.txt", beads)
     expect run_command("--outward beads.txt") == CommandResult { stdout }
+  })
+}
+
+test "without the option, the beads are sewn along the line" with scenarios {
+  stdout = """
+    1. Thread the needle with red, and sew:
+         one (patch 1), starting at 0 0
+         two (patch 2), starting at 2 0
+         three (patch 3), starting at 4 0
+         four (patch 4), starting at 6 0
+         five (patch 5), starting at 8 0
+
+    Old order            New order
+    r . r . r . r . r    r . r . r . r . r
+    Key: r = red
+
+                           Old order  New order
+    Thread changes                 0          0
+    Jumps                          4          4
+    Jump length, in cells        8.0        8.0
+
+    The new order saves 0 thread changes. No order needs fewer.
+    The finished pictures match cell for cell (5 cells).
+
+    """
+
+  with_tool(() => {
+    write_file("beads.txt", beads)
+    expect run_command("beads.txt") == CommandResult { stdout }
   })
 }
 
@@ -296,43 +324,6 @@ test "each design in a queue has its own middle" with scenarios {
   })
 }
 
-test "without the option, the beads are sewn along the line" with scenarios {
-  stdout = """
-    1. Thread the needle with red, and sew:
-         one (patch 1), starting at 0 0
-         two (patch 2), starting at 2 0
-         three (patch 3), starting at 4 0
-         four (patch 4), starting at 6 0
-         five (patch 5), starting at 8 0
-
-    Old order            New order
-    r . r . r . r . r    r . r . r . r . r
-    Key: r = red
-
-                           Old order  New order
-    Thread changes                 0          0
-    Jumps                          4          4
-    Jump length, in cells        8.0        8.0
-
-    The new order saves 0 thread changes. No order needs fewer.
-    The finished pictures match cell for cell (5 cells).
-
-    """
-
-  with_tool(() => {
-    write_file("beads.txt", beads)
-    expect run_command("beads.txt") == CommandResult { stdout }
-  })
-}
-
-test "a mistaken design is refused as usual" with scenarios {
-  stderr = "rethread: line 2: expected a `patch` line, or a row that has only # and . in it\n"
-  with_tool(() => {
-    write_file("bad.txt", "patch a red at 0 0\n  #x\n")
-    expect run_command("--outward bad.txt") == CommandResult { exit_code: 1, stderr }
-  })
-}
-
 test "a patch waits for one beneath it, even of its own color" with scenarios {
   input = """
     patch leaf green at 0 0
@@ -369,5 +360,32 @@ test "a patch waits for one beneath it, even of its own color" with scenarios {
 
   with_tool(() => {
     expect run_command("--outward -", input) == CommandResult { stdout }
+  })
+}
+
+test "--outward keeps an overlap within a step, even if Python misses it" with scenarios {
+  with_tool(() => {
+    layered = "patch far red at 0 0\n#\npatch near red at 0 0\n###"
+    usual = run_command("-", input: layered)
+    expect usual.stdout.contains("far (patch 1), starting at 0 0\n     near (patch 2)")
+    expect run_command("--outward -", input: layered) == usual
+
+    OldModule.find_overlaps.answer_next([[], []])
+    expect run_command("--outward -", input: layered) == usual
+  })
+}
+
+test "a mistaken design is refused as usual" with scenarios {
+  stderr = "rethread: line 2: expected a `patch` line, or a row that has only # and . in it\n"
+  with_tool(() => {
+    write_file("bad.txt", "patch a red at 0 0\n  #x\n")
+    expect run_command("--outward bad.txt") == CommandResult { exit_code: 1, stderr }
+  })
+}
+
+test "the help describes --outward" with scenarios {
+  with_tool(() => {
+    expect run_command("--help").stdout
+      .contains("--outward       sew each step's patches nearest the design's middle first\n")
   })
 }

@@ -1,6 +1,7 @@
-// The examples from the request for queues, run through the real main.
+// The whole command, on a queue.
+import shlex
 import server/scenarios { CommandResult, run_command, write_file }
-import ./main
+import ./command { flags, flags_report, refusal, with_tool }
 
 const heart_and_moon = "patch heart red at 0 0\n  ##\npatch moon white at 3 0\n  ##\n"
 
@@ -21,8 +22,6 @@ const target = """
 fn dot_on(ground: Str, dot: Str) -> Text {
   "patch ground {ground} at 0 0\n  ###\npatch dot {dot} at 1 0\n  #\n"
 }
-
-fn with_tool(scene: fn()) { scenarios.run(main.main, autostart: false, scene) }
 
 test "one pupil's last thread is the next one's first" with scenarios {
   stdout = """
@@ -300,24 +299,6 @@ test "--wait 0 keeps the listed turns" with scenarios {
   })
 }
 
-test "the first of two mistaken designs is named" with scenarios {
-  stderr =
-    "rethread: ben.txt: line 2: expected a `patch` line, or a row that has only # and . in it\n"
-  with_tool(() => {
-    write_file("ann.txt", heart_and_moon)
-    write_file("ben.txt", "patch sun gold at 0 0\n  #x\n")
-    write_file("cat.txt", "")
-    expect run_command("ann.txt ben.txt cat.txt") == CommandResult { exit_code: 1, stderr }
-  })
-}
-
-test "standard input can't have two turns" with scenarios {
-  stderr = "rethread: - can only be listed once (see --help)\n"
-  with_tool(() => {
-    expect run_command("- -", input: heart_and_moon) == CommandResult { exit_code: 2, stderr }
-  })
-}
-
 test "neighboring turns in a long queue don't trade places for nothing" with scenarios {
   colors = Map.of(["red", "green", "blue"], color => (color[0], color))
   listed = "rb gr gb br bg rg gr rb rb bg bg bg br gb rb br rg br rg gb".words().list()
@@ -365,5 +346,143 @@ test "neighboring turns in a long queue don't trade places for nothing" with sce
     }
 
     expect run_command(listed.join(" ")) == CommandResult { stdout }
+  })
+}
+
+test "either option makes a queue of one design" with scenarios {
+  with_tool(() => {
+    as_queue = CommandResult { stdout: "Turn 1: flags.txt\n{flags_report}" }
+    for places in ["0", "+3", "007", "9223372036854775807", "99999999999999999999"] {
+      expect run_command("--wait {places} flags.txt") == as_queue
+    }
+
+    expect run_command("--needle RED ./flags.txt").stdout
+      .starts_with("Turn 1: ./flags.txt\n1. Keep red")
+    expect run_command("--needle=-x flags.txt").stdout
+      .starts_with("Turn 1: flags.txt\n1. Change to red")
+  })
+}
+
+test "a thread is spelled as in the first design that's listed with it" with scenarios {
+  with_tool(() => {
+    write_file("a", "patch a red at 0 0\n#\npatch b Weiß at 0 0\n#")
+    write_file("b", "patch a WEISS at 0 0\n#\npatch b red at 0 0\n#")
+    expect run_command("--needle weiss a b").stdout.starts_with("Turn 1: b\n1. Keep weiß in the")
+  })
+}
+
+test "wrong arguments for a queue are refused" with scenarios {
+  with_tool(() => {
+    waits = ["--wait -1", "--wait 1.5", "--wait two", "--wait=", "--wait -99999999999999999999"]
+    for wrong in waits[..] + ["--needle=", "--needle a//b", "--needle r\x07d", "- -"] {
+      result = run_command("{wrong} flags.txt", input: flags)
+      expect (result.exit_code, result.stdout) == (2, "")
+    }
+
+    expect run_command("--needle red").exit_code == 2
+  })
+}
+
+test "standard input can't have two turns" with scenarios {
+  stderr = "rethread: - can only be listed once (see --help)\n"
+  with_tool(() => {
+    expect run_command("- -", input: heart_and_moon) == CommandResult { exit_code: 2, stderr }
+  })
+}
+
+test "a queue stops at its first bad design, and names it" with scenarios {
+  with_tool(() => {
+    write_file("empty", "")
+    expect run_command("flags.txt x empty") == refusal(2, "\"x\": no such file or folder")
+    expect run_command("flags.txt empty x") == refusal(1, "empty: the design has no patches")
+    expect run_command("- x", input: [0xff]) == refusal(1, "-: the design isn't UTF-8 text")
+    expect run_command("--wait 0 -", input: "\npatch a")
+      == refusal(1, "-: line 2: expected `patch NAME COLOR at X Y`")
+  })
+}
+
+test "the first of two mistaken designs is named" with scenarios {
+  stderr =
+    "rethread: ben.txt: line 2: expected a `patch` line, or a row that has only # and . in it\n"
+  with_tool(() => {
+    write_file("ann.txt", heart_and_moon)
+    write_file("ben.txt", "patch sun gold at 0 0\n  #x\n")
+    write_file("cat.txt", "")
+    expect run_command("ann.txt ben.txt cat.txt") == CommandResult { exit_code: 1, stderr }
+  })
+}
+
+test "a file's name can't put a false step in the report" with scenarios {
+  stdout = """
+    Turn 1: Zoë's sun.txt
+    1. Thread the needle with yellow, and sew:
+         sun (patch 1), starting at 0 0
+
+    Old order    New order
+    y            y
+    Key: y = yellow
+
+    Turn 2: x\\x0a2. Change to blue, and sew:
+    1. Keep yellow in the needle, and sew:
+         sun (patch 1), starting at 0 0
+
+    Old order    New order
+    y            y
+    Key: y = yellow
+
+                           Old order  New order
+    Thread changes                 0          0
+    Jumps                          0          0
+    Jump length, in cells        0.0        0.0
+
+    The new order saves 0 thread changes. No order needs fewer.
+    The finished pictures match cell for cell (2 cells).
+
+    """
+
+  with_tool(() => {
+    names: List<Text> = ["Zoë's sun.txt", "x\n2. Change to blue, and sew:"]
+    for name in names { write_file(name, "patch sun yellow at 0 0\n#\n") }
+    expect run_command(shlex.join(names)) == CommandResult { stdout }
+  })
+}
+
+// Parts of a file's name that could start a line, or change how a terminal shows one.
+const odd_parts: List<Text> = [
+  "\n",
+  "\r",
+  "\t",
+  "\x0b",
+  "\x0c",
+  "\x08",
+  "\x1b[2K",
+  "\x7f",
+  "\u{85}",
+  "\u{9b}",
+  "\u{2028}",
+  "\u{2029}",
+  "\u{202e}",
+  "\u{200f}",
+  "\\x0a",
+  "\{\"",
+  " ",
+  "é",
+  "2. Change to blue, and sew:",
+]
+
+test "a Turn line shows any name as a message does, and only real steps look like steps" (
+  first: u8,
+  rest: List<u8>,
+) with scenarios {
+  name = ([first] + rest.first_items(6)).map(part => odd_parts[Int(part) % odd_parts.size]).join("")
+  arguments = shlex.join(["--wait", "0", name])
+  with_tool(() => {
+    write_file(name, "")
+    message = run_command(arguments).stderr
+    shown = message.trim_prefix("rethread: ").trim_suffix(": the design has no patches\n")
+    expect shown.chars.all(char => char == '\t' or not char.is_unsafe_to_print())
+
+    write_file(name, flags)
+    expect run_command(arguments) == CommandResult { stdout: "Turn 1: {shown}\n{flags_report}" }
   })
 }
