@@ -38,6 +38,21 @@ pub const flags_report = """
 
   """
 
+pub const sun = "patch sun yellow at 0 0\n#\n"
+
+// Patches of one cell each, named a, b, c and so on. Each is `gap` cells to the right of the last.
+fn dots(colors: [Str], gap: Int) -> Text {
+  List
+    .filled_by(colors.size, at => { "patch {Char(u8('a' + at))} {colors[at]} at {gap * at} 0\n#" })
+    .join("\n")
+}
+
+pub fn dots_in_a_row(colors: [Str]) -> Text { dots(colors, gap: 2) }
+pub fn dots_in_a_stack(colors: [Str]) -> Text { dots(colors, gap: 0) }
+
+// The red patches could share a step, if the blue one didn't lie between them.
+pub fn sandwich() -> Text { dots_in_a_stack(["red", "blue", "red"]) }
+
 // The machine starts with one file, flags.txt.
 pub fn with_tool(scene: fn()) {
   scenarios.run(main.main, autostart: false, files: [("flags.txt", flags)], scene)

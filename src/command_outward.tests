@@ -1,6 +1,6 @@
 // The whole command, with --outward.
 import server/scenarios { CommandResult, run_command, write_file }
-import ./command { with_tool }
+import ./command { refusal, with_tool }
 import ./old_module { OldModule }
 
 const beads = """
@@ -17,7 +17,7 @@ const beads = """
 
   """
 
-test "beads are sewn from the middle one outward" with scenarios {
+test "--outward sews a line of beads from the middle one" with scenarios {
   stdout = """
     1. Thread the needle with red, and sew:
          three (patch 3), starting at 4 0
@@ -46,7 +46,7 @@ test "beads are sewn from the middle one outward" with scenarios {
   })
 }
 
-test "without the option, the beads are sewn along the line" with scenarios {
+test "without --outward, a line of beads is sewn from end to end" with scenarios {
   stdout = """
     1. Thread the needle with red, and sew:
          one (patch 1), starting at 0 0
@@ -75,7 +75,7 @@ test "without the option, the beads are sewn along the line" with scenarios {
   })
 }
 
-test "each color works outward in its own step" with scenarios {
+test "--outward orders each color within its own step" with scenarios {
   input = """
     patch left-petals pink at 0 0
       ###
@@ -129,7 +129,7 @@ test "each color works outward in its own step" with scenarios {
   })
 }
 
-test "a border comes last, though it's centered" with scenarios {
+test "--outward sews a border last, though it's centered" with scenarios {
   badge = """
     patch border gold at -4 -3
       #########
@@ -178,7 +178,7 @@ test "a border comes last, though it's centered" with scenarios {
   })
 }
 
-test "the middle may fall between cells, and empty cells don't move it" with scenarios {
+test "--outward's middle may fall between cells, and empty cells don't move it" with scenarios {
   dots = """
     patch a blue at 0 2
       #
@@ -225,7 +225,7 @@ test "the middle may fall between cells, and empty cells don't move it" with sce
   })
 }
 
-test "distances are compared exactly, however large" with scenarios {
+test "--outward compares distances exactly, however large" with scenarios {
   far = """
     patch a red at -2000000000 1
       #
@@ -260,7 +260,7 @@ test "distances are compared exactly, however large" with scenarios {
   })
 }
 
-test "each design in a queue has its own middle" with scenarios {
+test "--outward gives each design in a queue its own middle" with scenarios {
   ann = """
     patch sky blue at 0 0
       #######
@@ -324,7 +324,7 @@ test "each design in a queue has its own middle" with scenarios {
   })
 }
 
-test "a patch waits for one beneath it, even of its own color" with scenarios {
+test "with --outward, a patch waits for one beneath it, even of its own color" with scenarios {
   input = """
     patch leaf green at 0 0
     ###
@@ -375,11 +375,11 @@ test "--outward keeps an overlap within a step, even if Python misses it" with s
   })
 }
 
-test "a mistaken design is refused as usual" with scenarios {
-  stderr = "rethread: line 2: expected a `patch` line, or a row that has only # and . in it\n"
+test "with --outward, a mistaken design is still refused with its line" with scenarios {
   with_tool(() => {
     write_file("bad.txt", "patch a red at 0 0\n  #x\n")
-    expect run_command("--outward bad.txt") == CommandResult { exit_code: 1, stderr }
+    expect run_command("--outward bad.txt")
+      == refusal(1, "line 2: expected a `patch` line, or a row that has only # and . in it")
   })
 }
 

@@ -1,20 +1,19 @@
 // The whole command, when the old module gives a wrong answer.
 import server/scenarios { run_command }
-import ./command { refusal, with_tool }
+import ./command { dots_in_a_row, refusal, sandwich, with_tool }
 import ./old_module { OldModule }
 
 test "nothing is printed if Python's answer would spoil the picture" with scenarios {
   with_tool(() => {
     OldModule.find_overlaps.answer_next([[], [], []])
-    sandwich = "patch a red at 0 0\n#\npatch b blue at 0 0\n#\npatch c red at 0 0\n#"
-    expect run_command("-", input: sandwich)
+    expect run_command("-", input: sandwich())
       == refusal(3, "the new order swaps two patches that overlap")
   })
 }
 
 test "nothing is printed if Python makes up an overlap" with scenarios {
   with_tool(() => {
-    dots = "patch a red at 0 0\n#\npatch b blue at 2 0\n#\npatch c red at 4 0\n#"
+    dots = dots_in_a_row(["red", "blue", "red"])
     expect run_command("-", input: dots).stdout.contains("saves 1 thread change. No order needs")
 
     OldModule.find_overlaps.answer_next([[], [0], [1]])
@@ -30,8 +29,7 @@ test "a queue prints nothing if Python's answer for one design is wrong" with sc
       == refusal(3, "flags.txt: the old Python module's overlaps don't fit the design")
 
     OldModule.find_overlaps.answer_next([[], [], []])
-    sandwich = "patch a red at 0 0\n#\npatch b blue at 0 0\n#\npatch c red at 0 0\n#"
-    expect run_command("- flags.txt", input: sandwich)
+    expect run_command("- flags.txt", input: sandwich())
       == refusal(3, "the new order swaps two patches that overlap")
   })
 }

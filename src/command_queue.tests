@@ -1,7 +1,7 @@
 // The whole command, on a queue.
 import shlex
 import server/scenarios { CommandResult, run_command, write_file }
-import ./command { flags, flags_report, refusal, with_tool }
+import ./command { dots_in_a_stack, flags, flags_report, refusal, sun, with_tool }
 
 const heart_and_moon = "patch heart red at 0 0\n  ##\npatch moon white at 3 0\n  ##\n"
 
@@ -184,7 +184,7 @@ test "--wait limits how late a turn comes" with scenarios {
   })
 }
 
-test "one design starts with what's in the needle" with scenarios {
+test "a queue of one design starts with what's in the needle" with scenarios {
   stdout = """
     Turn 1: ann.txt
     1. Keep white in the needle, and sew:
@@ -349,7 +349,7 @@ test "neighboring turns in a long queue don't trade places for nothing" with sce
   })
 }
 
-test "either option makes a queue of one design" with scenarios {
+test "--wait or --needle makes a queue of one design" with scenarios {
   with_tool(() => {
     as_queue = CommandResult { stdout: "Turn 1: flags.txt\n{flags_report}" }
     for places in ["0", "+3", "007", "9223372036854775807", "99999999999999999999"] {
@@ -365,8 +365,8 @@ test "either option makes a queue of one design" with scenarios {
 
 test "a thread is spelled as in the first design that's listed with it" with scenarios {
   with_tool(() => {
-    write_file("a", "patch a red at 0 0\n#\npatch b Weiß at 0 0\n#")
-    write_file("b", "patch a WEISS at 0 0\n#\npatch b red at 0 0\n#")
+    write_file("a", dots_in_a_stack(["red", "Weiß"]))
+    write_file("b", dots_in_a_stack(["WEISS", "red"]))
     expect run_command("--needle weiss a b").stdout.starts_with("Turn 1: b\n1. Keep weiß in the")
   })
 }
@@ -384,9 +384,9 @@ test "wrong arguments for a queue are refused" with scenarios {
 }
 
 test "standard input can't have two turns" with scenarios {
-  stderr = "rethread: - can only be listed once (see --help)\n"
   with_tool(() => {
-    expect run_command("- -", input: heart_and_moon) == CommandResult { exit_code: 2, stderr }
+    expect run_command("- -", input: heart_and_moon)
+      == refusal(2, "- can only be listed once (see --help)")
   })
 }
 
@@ -402,13 +402,14 @@ test "a queue stops at its first bad design, and names it" with scenarios {
 }
 
 test "the first of two mistaken designs is named" with scenarios {
-  stderr =
-    "rethread: ben.txt: line 2: expected a `patch` line, or a row that has only # and . in it\n"
   with_tool(() => {
     write_file("ann.txt", heart_and_moon)
     write_file("ben.txt", "patch sun gold at 0 0\n  #x\n")
     write_file("cat.txt", "")
-    expect run_command("ann.txt ben.txt cat.txt") == CommandResult { exit_code: 1, stderr }
+    expect run_command("ann.txt ben.txt cat.txt") == refusal(
+      1,
+      "ben.txt: line 2: expected a `patch` line, or a row that has only # and . in it",
+    )
   })
 }
 
@@ -442,7 +443,7 @@ test "a file's name can't put a false step in the report" with scenarios {
 
   with_tool(() => {
     names: List<Text> = ["Zoë's sun.txt", "x\n2. Change to blue, and sew:"]
-    for name in names { write_file(name, "patch sun yellow at 0 0\n#\n") }
+    for name in names { write_file(name, sun) }
     expect run_command(shlex.join(names)) == CommandResult { stdout }
   })
 }

@@ -1,6 +1,6 @@
 // How the whole command reads a design file, or refuses it.
 import server/scenarios { CommandResult, run_command, write_file }
-import ./command { refusal, with_tool }
+import ./command { dots_in_a_row, refusal, sun, with_tool }
 
 test "a design that can't be used is refused" with scenarios {
   with_tool(() => {
@@ -17,7 +17,7 @@ test "a color that's typed in two ways is still one thread" with scenarios {
   with_tool(() => {
     spellings = [("écru", "e\u{301}cru"), ("weiß", "WEISS"), ("red", "red\u{200b}")]
     for (first, second) in spellings {
-      dots = "patch a {first} at 0 0\n#\npatch b blue at 2 0\n#\npatch c {second} at 4 0\n#"
+      dots = dots_in_a_row([first, "blue", second])
       expect run_command("-", input: dots) == run_command("-", input: dots.replace(second, first))
     }
   })
@@ -38,7 +38,7 @@ test "rows whose `patch` line is commented out aren't sewn in another patch's co
     expect run_command("-", input: "patch a red at 0 0\n#\n// patch b blue at 5 5\n###\n")
       == refusal(1, "line 4: {stray}")
 
-    write_file("ann.txt", "patch sun yellow at 0 0\n#\n")
+    write_file("ann.txt", sun)
     write_file(
       "ben.txt",
       """

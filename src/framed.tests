@@ -21,7 +21,12 @@ test "one more run is worth it if it saves a change at both ends" {
   expect threadings("g", ["rg", "gr", "rb", "br"], "b") == "gbrgb"
 }
 
-test "no order fits better" (first: Sketch, rest: List<Sketch>, from: Thread?, to: Thread?) {
+test "no order needs fewer changes between two threads than the one that's found" (
+  first: Sketch,
+  rest: List<Sketch>,
+  from: Thread?,
+  to: Thread?,
+) {
   patches = sketched([first] + rest.first_items(5))
   (before, after) = (from.map(thread => "{thread.name}"), to.map(thread => "{thread.name}"))
   found = search_between(before, patches, after)

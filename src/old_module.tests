@@ -1,7 +1,7 @@
 // These tests call the real Python, in its sandbox.
 import ./sketches { Sketch, rectangle, sketched }
 
-test "only neighbors of one color are joined" {
+test "the old module only joins neighbors of one color" {
   expect OldModule.merge_neighbors(["red", "red", "blue", "red"]) == [
     Run { color: "red", patches: [0, 1] },
     Run { color: "blue", patches: [2] },
@@ -14,7 +14,9 @@ test "patches that only touch don't overlap" {
   expect OldModule.find_overlaps(pieces_of(patches)) == [[], [], [0, 1]]
 }
 
-test "it finds just the patches that are directly beneath each one" (sketches: List<Sketch>) {
+test "the old module finds just the patches that are directly beneath each one" (
+  sketches: List<Sketch>,
+) {
   patches = sketched(sketches)
   overlaps = OldModule.find_overlaps(pieces_of(patches))
   expect overlaps.size == patches.size
@@ -34,7 +36,7 @@ test "cells reach Python whole, however far out they are" {
   expect OldModule.find_overlaps(pieces_of(patches)) == [[], [], [], [], [0], [3]]
 }
 
-test "it finds the same overlaps in however many pieces it's given the cloth" (
+test "the old module finds the same overlaps in however many pieces it's given the cloth" (
   sketches: List<Sketch>,
   extra_pieces: u8,
 ) {

@@ -20,7 +20,8 @@ test "a near patch waits for a far one beneath it, and nothing else has to wait"
   expect steps(dots + [rectangle("red", 0, 0, 6)]) == [[2, 0, 3, 1]]
 }
 
-// The ticket's distance, squared. Floats are exact for halves and quarters as small as these.
+// The squared distance from the design's middle to the patch's nearest cell. Floats are exact for
+// halves and quarters as small as these.
 fn distance_by_model(patches: [Patch], index: Size) -> F64 {
   cells = patches.flat_map(patch => patch.cells)
   xs = cells.map(cell => F64(cell.x)).sorted()

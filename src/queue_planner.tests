@@ -67,7 +67,7 @@ test "a small queue gets the fewest changes, and only moves turns to save one" (
   compare_with_model(Queue { designs, needle: thread.map(each => "{each.name}"), wait })
 }
 
-test "so does one whose designs are crowded" {
+test "a small queue of crowded designs gets the fewest changes, and only moves turns to save one" {
   for seed in 0..300 {
     designs = List.filled_by(3, at => Design(scattered(u64(3 * seed + at), 6, 3 + seed % 5, 4)))
     needle: Text? = if seed % 2 == 0 { "color0" } else { none }

@@ -32,7 +32,7 @@ test "shortening keeps the rules and the threadings, and never lengthens the jum
   _ = checked_lengths(sketched(sketches))
 }
 
-test "the same is true of larger designs, whether crowded or sparse" {
+test "shortening a large design, crowded or sparse, keeps the rules and never lengthens the jumps" {
   for seed in 0..60 {
     _ = checked_lengths(scattered(u64(seed), 80, 2 + seed % 3, 8 + seed / 2))
   }

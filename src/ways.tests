@@ -22,7 +22,7 @@ test "a small design is searched in full, however little effort there is" {
   expect ways.words().count() == 10 * 9 and is_complete
 }
 
-test "so is a larger one whose patches don't overlap" {
+test "a larger design with no overlaps is searched in full, however little effort there is" {
   dots = "a b c d e f g h i j k"
   (ways, is_complete) = for_first(queue_of([dots, dots]), effort: 0)
   expect ways.words().count() == 11 * 10 and is_complete
