@@ -299,6 +299,86 @@ test "--wait 0 keeps the listed turns" with scenarios {
   })
 }
 
+test "a turn takes an extra step to use the thread before it and leave the next one's"
+    with scenarios {
+  ben = """
+    patch a red at 0 0
+    ##
+    patch b red at 6 0
+    ##
+    patch c green at 0 0
+    ##
+    patch d green at 3 0
+    ##
+    patch e blue at 6 0
+    ##
+    patch f blue at 9 0
+    ##
+    patch g red at 3 0
+    ##
+    patch h red at 9 0
+    ##
+
+    """
+
+  stdout = """
+    Turn 1: ann.txt
+    1. Thread the needle with white, and sew:
+         ground (patch 1), starting at 0 0
+    2. Change to green, and sew:
+         dot (patch 2), starting at 1 0
+
+    Old order    New order
+    w g w        w g w
+    Key: w = white, g = green
+
+    Turn 2: ben.txt
+    1. Keep green in the needle, and sew:
+         d (patch 4), starting at 3 0
+    2. Change to blue, and sew:
+         f (patch 6), starting at 9 0
+    3. Change to red, and sew:
+         a (patch 1), starting at 0 0
+         g (patch 7), starting at 3 0
+         b (patch 2), starting at 6 0
+         h (patch 8), starting at 9 0
+    4. Change to green, and sew:
+         c (patch 3), starting at 0 0
+    5. Change to blue, and sew:
+         e (patch 5), starting at 6 0
+
+    Old order                New order
+    g g . r r . b b . r r    g g . r r . b b . r r
+    Key: g = green, b = blue, r = red
+
+    Turn 3: cat.txt
+    1. Keep blue in the needle, and sew:
+         ground (patch 1), starting at 0 0
+    2. Change to yellow, and sew:
+         dot (patch 2), starting at 1 0
+
+    Old order    New order
+    b y b        b y b
+    Key: b = blue, y = yellow
+
+                           Old order  New order
+    Thread changes                 7          6
+    Jumps                          4          3
+    Jump length, in cells       14.0        6.0
+
+    The new order saves 1 thread change. No order needs fewer.
+    The finished pictures match cell for cell (14 cells).
+
+    """
+
+  with_tool(() => {
+    write_file("ann.txt", dot_on("white", "green"))
+    write_file("ben.txt", ben)
+    write_file("cat.txt", dot_on("blue", "yellow"))
+    expect run_command("--wait 0 ann.txt ben.txt cat.txt") == CommandResult { stdout }
+  })
+}
+
 test "neighboring turns in a long queue don't trade places for nothing" with scenarios {
   colors = Map.of(["red", "green", "blue"], color => (color[0], color))
   listed = "rb gr gb br bg rg gr rb rb bg bg bg br gb rb br rg br rg gb".words().list()
@@ -363,6 +443,48 @@ test "--wait or --needle makes a queue of one design" with scenarios {
   })
 }
 
+test "if an option is given twice, the last one counts" with scenarios {
+  stdout = """
+    Turn 1: dev.txt
+    1. Change to red, and sew:
+         ground (patch 1), starting at 0 0
+    2. Change to blue, and sew:
+         dot (patch 2), starting at 1 0
+
+    Old order    New order
+    r b r        r b r
+    Key: r = red, b = blue
+
+    Turn 2: cat.txt
+    1. Keep blue in the needle, and sew:
+         ground (patch 1), starting at 0 0
+    2. Change to yellow, and sew:
+         dot (patch 2), starting at 1 0
+
+    Old order    New order
+    b y b        b y b
+    Key: b = blue, y = yellow
+
+                           Old order  New order
+    Thread changes                 4          3
+    Jumps                          0          0
+    Jump length, in cells        0.0        0.0
+
+    The new order saves 1 thread change. No order needs fewer.
+    The finished pictures match cell for cell (6 cells).
+
+    """
+
+  with_tool(() => {
+    write_file("cat.txt", dot_on("blue", "yellow"))
+    write_file("dev.txt", dot_on("red", "blue"))
+    for first in ["0", "soon"] {
+      options = "--wait {first} --wait 99999999999999999999 --needle blue --needle=-x"
+      expect run_command("{options} cat.txt dev.txt") == CommandResult { stdout }
+    }
+  })
+}
+
 test "a thread is spelled as in the first design that's listed with it" with scenarios {
   with_tool(() => {
     write_file("a", dots_in_a_stack(["red", "Weiß"]))
@@ -383,6 +505,14 @@ test "wrong arguments for a queue are refused" with scenarios {
   })
 }
 
+test "a --wait that isn't a whole number is refused, with the reason" with scenarios {
+  with_tool(() => {
+    write_file("cat.txt", dot_on("blue", "yellow"))
+    expect run_command("--wait 1.5 cat.txt")
+      == refusal(2, "--wait: has to be a whole number from 0 up (see --help)")
+  })
+}
+
 test "standard input can't have two turns" with scenarios {
   with_tool(() => {
     expect run_command("- -", input: heart_and_moon)
@@ -398,6 +528,15 @@ test "a queue stops at its first bad design, and names it" with scenarios {
     expect run_command("- x", input: [0xff]) == refusal(1, "-: the design isn't UTF-8 text")
     expect run_command("--wait 0 -", input: "\npatch a")
       == refusal(1, "-: line 2: expected `patch NAME COLOR at X Y`")
+  })
+}
+
+test "a missing file is named ahead of a mistaken design that's listed later" with scenarios {
+  with_tool(() => {
+    write_file("cat.txt", dot_on("blue", "yellow"))
+    write_file("empty.txt", "")
+    expect run_command("cat.txt lost.txt empty.txt")
+      == refusal(2, "\"lost.txt\": no such file or folder")
   })
 }
 

@@ -23,6 +23,39 @@ test "a color that's typed in two ways is still one thread" with scenarios {
   })
 }
 
+test "a file from Windows is read, and a thread is printed as it was first spelled" with scenarios {
+  stdout = """
+    1. Thread the needle with weiß, and sew:
+         snow (patch 1), starting at 0 0
+         star (patch 3), starting at 4 0
+    2. Change to black, and sew:
+         coal (patch 2), starting at 0 0
+
+    Old order      New order
+    b b . . w w    b b . . w w
+    Key: b = black, w = weiß
+
+                           Old order  New order
+    Thread changes                 2          1
+    Jumps                          0          1
+    Jump length, in cells        0.0        3.0
+
+    The new order saves 1 thread change. No order needs fewer.
+    The finished pictures match cell for cell (4 cells).
+
+    """
+
+  with_tool(() => {
+    write_file(
+      "snow.txt",
+      "\u{feff}patch snow Weiß at 0 0\r\n  ##\r\n"
+        + "patch coal black at 0 0\r\n  ##\r\n"
+        + "patch star WEISS at 4 0\r\n  ##\r\n",
+    )
+    expect run_command("snow.txt") == CommandResult { stdout }
+  })
+}
+
 test "a patch isn't lost in a comment whose line ends with a lone CR" with scenarios {
   with_tool(() => {
     mixed = "patch a red at 0 0\n#\n// From another file\rpatch b blue at 2 0\r#\r"
@@ -92,6 +125,21 @@ test "a spare `patch` line, a note and a patch that's all commented out are pass
     """
 
   with_tool(() => { expect run_command("-", input) == CommandResult { stdout } })
+}
+
+test "a commented-out `patch` line ends a patch whose only row is empty" with scenarios {
+  with_tool(() => {
+    input = "patch a red at 0 0\n#\npatch b blue at 2 0\n..\n// patch c red at 5 5\n#\n"
+    expect run_command("-", input) == refusal(1, "line 3: this patch has no # to sew")
+  })
+}
+
+test "rows have to be indented alike, even with a comment between them" with scenarios {
+  uneven = "this row isn't indented like the one above it (write . for an empty cell)"
+  with_tool(() => {
+    expect run_command("-", input: "patch a red at 0 0\n  ###\n  // the stem\n   #\n")
+      == refusal(1, "line 4: {uneven}")
+  })
 }
 
 test "an unseen direction mark in a name, a color or --needle is ignored" with scenarios {
