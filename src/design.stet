@@ -7,12 +7,12 @@ pub type Coordinate = Int where -(1 << 31) <= it <= (1 << 31) + (1 << 48)
 pub data Cell { x: Coordinate, y: Coordinate }
 
 // The smallest rectangle that holds some cells. It includes its edges.
-pub data Frame { left: Coordinate, top: Coordinate, right: Coordinate, bottom: Coordinate }
+pub data Bounds { left: Coordinate, top: Coordinate, right: Coordinate, bottom: Coordinate }
 
-pub fn Frame.around(cells: [Cell]) -> Frame? {
+pub fn Bounds.around(cells: [Cell]) -> Bounds? {
   xs = cells.map(cell => cell.x)
   ys = cells.map(cell => cell.y)
-  Frame { left: try xs.min(), top: try ys.min(), right: try xs.max(), bottom: try ys.max() }
+  Bounds { left: try xs.min(), top: try ys.min(), right: try xs.max(), bottom: try ys.max() }
 }
 
 // The cells are in the order in which the needle visits them.
@@ -20,6 +20,8 @@ pub type Cells = List<Cell> where it.size > 0
 
 // A patch may have hundreds of thousands of cells, so its copies share them.
 pub data Patch { name: Text, color: Text, cells: Frozen<Cells> }
+
+pub type Design = List<Patch> where it.size > 0
 
 // What's sewn with one threading of the needle. A patch is named by its index in the design.
 pub data Run { color: Text, patches: List<Size> }
@@ -36,3 +38,7 @@ pub fn thread_changes(runs: [Run], needle: Str? = none) -> Int {
 }
 
 pub fn sewing_order(runs: [Run]) -> List<Size> { runs.flat_map(run => run.patches) }
+
+pub spec fn same_threadings(first: [Run], second: [Run]) -> Bool {
+  first.size == second.size and every at in 0..first.size { first[at].color == second[at].color }
+}

@@ -1,5 +1,5 @@
 // Draws the finished pictures as text, with a letter for each color.
-import ./design { Cell, Frame }
+import ./design { Bounds, Cell }
 import ./picture { Finished, Picture }
 
 // Text is no use for a picture that's wider or taller than this many cells.
@@ -26,12 +26,17 @@ fn choose_letters(colors: [Text]) -> Map<Text, Char>? {
 }
 
 // A space between cells makes them about as wide as they are tall.
-fn draw_lines(title: Str, picture: Picture, frame: Frame, letters: Map<Text, Char>) -> List<Text> {
+fn draw_lines(
+  title: Str,
+  picture: Picture,
+  bounds: Bounds,
+  letters: Map<Text, Char>,
+) -> List<Text> {
   var lines: List<Text> = [title]
-  for y in frame.top..=frame.bottom {
+  for y in bounds.top..=bounds.bottom {
     var line = ""
-    for x in frame.left..=frame.right {
-      if x > frame.left { line.push(' ') }
+    for x in bounds.left..=bounds.right {
+      if x > bounds.left { line.push(' ') }
       line.push_char(if picture.get(Cell { x, y }) is some(color) { letters[color] } else { '.' })
     }
 
@@ -51,9 +56,9 @@ fn arrange(first: [Text], second: [Text]) -> Text {
 }
 
 pub fn draw(finished: Finished) -> Text {
-  frame = Frame.around(finished.old_picture.keys() + finished.new_picture.keys()) else return ""
-  width = frame.right - frame.left + 1
-  height = frame.bottom - frame.top + 1
+  bounds = Bounds.around(finished.old_picture.keys() + finished.new_picture.keys()) else return ""
+  width = bounds.right - bounds.left + 1
+  height = bounds.bottom - bounds.top + 1
   if max(width, height) > largest_side {
     return "At {width} by {height} cells, the pictures are too large to draw here.\n"
   }
@@ -62,8 +67,8 @@ pub fn draw(finished: Finished) -> Text {
     else return "The pictures have too many colors to draw here.\n"
 
   drawings = arrange(
-    draw_lines("Old order", finished.old_picture, frame, letters),
-    draw_lines("New order", finished.new_picture, frame, letters),
+    draw_lines("Old order", finished.old_picture, bounds, letters),
+    draw_lines("New order", finished.new_picture, bounds, letters),
   )
 
   "{drawings}Key: {letters.map((color, letter) => "{letter} = {color}").join(", ")}\n"

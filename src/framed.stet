@@ -4,10 +4,9 @@
 // above them all. The ordinary search then has to begin and end with those colors.
 part framed_orders
 
-import ./design { Cells, Patch, Run, is_change, thread_changes }
+import ./design { Cells, Design, Patch, Run, is_change, thread_changes }
 import ./figures { changes_in, first_color, last_color }
 import ./overlaps
-import ./queues { Design }
 import ./rules { keeps_overlaps, sews_each_once }
 import ./search { Found }
 

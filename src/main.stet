@@ -5,12 +5,13 @@ import io
 import parallel
 import system
 import tasks
+import ./design { Design }
 import ./design_file { Palette }
 import ./plan
 import ./planner { Survey }
 import ./queue_planner
 import ./queue_report
-import ./queues { Design, Queue }
+import ./queues { Queue }
 import ./report
 
 // Orders embroidery designs and their patches so that the thread is changed less often.

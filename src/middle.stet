@@ -2,7 +2,7 @@
 //
 // The middle may fall between cells, so distances are in half cells. They're also left squared,
 // which keeps them whole numbers, and doesn't change which of two is less.
-import ./design { Cell, Frame, Patch }
+import ./design { Bounds, Cell, Patch }
 
 // A list's own `min` can't be used here, since a squared distance may not fit in 64 bits.
 spec fn least(numbers: [Int]) -> Int {
@@ -39,22 +39,22 @@ pub spec fn distance_of(patches: [Patch], index: Size) -> Int {
   least(patch.cells.map(cell => middle.distance_to(cell)))
 }
 
-spec fn center_of(frame: Frame) -> Middle {
-  Middle { x: frame.left + frame.right, y: frame.top + frame.bottom }
+spec fn center_of(bounds: Bounds) -> Middle {
+  Middle { x: bounds.left + bounds.right, y: bounds.top + bounds.bottom }
 }
 
-fn cell_distance(frame: Frame, cell: Cell) -> i128 {
-  claim result == center_of(frame).distance_to(cell)
+fn cell_distance(bounds: Bounds, cell: Cell) -> i128 {
+  claim result == center_of(bounds).distance_to(cell)
 
-  across = i128(2 * cell.x - frame.left - frame.right)
-  down = i128(2 * cell.y - frame.top - frame.bottom)
+  across = i128(2 * cell.x - bounds.left - bounds.right)
+  down = i128(2 * cell.y - bounds.top - bounds.bottom)
   across * across + down * down
 }
 
-fn patch_distance(frame: Frame, patch: Patch) -> i128 {
-  claim result == least(patch.cells.map(cell => center_of(frame).distance_to(cell)))
+fn patch_distance(bounds: Bounds, patch: Patch) -> i128 {
+  claim result == least(patch.cells.map(cell => center_of(bounds).distance_to(cell)))
 
-  patch.cells.map(cell => cell_distance(frame, cell)).min() else panic("a patch has a cell")
+  patch.cells.map(cell => cell_distance(bounds, cell)).min() else panic("a patch has a cell")
 }
 
 pub fn distances(patches: [Patch]) -> List<i128> {
@@ -62,7 +62,7 @@ pub fn distances(patches: [Patch]) -> List<i128> {
     and every index in 0..patches.size { result[index] == distance_of(patches, index) }
 
   cells = patches.flat_map(patch => patch.cells)
-  frame = Frame.around(cells) else return []
-  prove center_of(frame) == middle_of(cells)
-  patches.map(patch => patch_distance(frame, patch))
+  bounds = Bounds.around(cells) else return []
+  prove center_of(bounds) == middle_of(cells)
+  patches.map(patch => patch_distance(bounds, patch))
 }

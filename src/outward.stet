@@ -1,10 +1,9 @@
 // Reorders each run of a finished plan, so that it's sewn from the design's middle outward. No
 // patch leaves its run, so this can't add a thread change.
-import ./design { Patch, Run }
+import ./design { Patch, Run, same_threadings }
 import ./middle { distance_of }
 import ./overlaps { overlap }
 import ./plan { Plan }
-import ./regroup { same_threadings }
 
 // The same colors and the same patches in each step, in whatever order.
 pub spec fn same_steps(first: [Run], second: [Run]) -> Bool {

@@ -1,6 +1,6 @@
 import random
+import ./design { Design }
 import ./lengths
-import ./queues { Design }
 import ./sketches {
   Sketch, Thread, all_orders, count_changes, orders_where, queue_of, rectangle, scattered, sketched,
 }

@@ -1,10 +1,8 @@
 // A queue is a list of designs that share the machine. These are the rules for sewing one, and what
 // someone would count while doing so.
-import ./design { Patch, is_change }
+import ./design { Design, Patch, is_change }
 import ./figures { changes_from, changes_in, first_color, last_color }
 import ./rules { keeps_overlaps, sews_each_once }
-
-pub type Design = List<Patch> where it.size > 0
 
 // No design may be sewn more than `wait` places later than it's listed.
 pub data Queue { designs: List<Design>, needle: Text?, wait: Size }

@@ -1,6 +1,6 @@
 // Shortens the jumps of a whole order. The search sews each patch as early as it can, which may be
 // far from the rest of its run, so this moves patches to other runs of their color.
-import ./design { Patch, Run }
+import ./design { Patch, Run, same_threadings }
 import ./jumps
 import ./lengths { Span, jump_length, run_length, spans_of }
 
@@ -116,10 +116,6 @@ fn Groups.better_place(self, index: Size, limit: Int) -> Place? {
   }
 
   best
-}
-
-pub spec fn same_threadings(first: [Run], second: [Run]) -> Bool {
-  first.size == second.size and every at in 0..first.size { first[at].color == second[at].color }
 }
 
 // Returns true if the patch was moved. One that's alone in its run stays there.

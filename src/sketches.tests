@@ -1,7 +1,7 @@
 // Small designs for tests. They have few colors and little room, so patches often overlap.
 import random
-import ./design { Cell, Patch, Run }
-import ./queues { Design, Queue }
+import ./design { Cell, Design, Patch, Run }
+import ./queues { Queue }
 
 pub type Thread = red | green | blue | gold
 pub type Offset = Int where 0 <= it <= 4

@@ -1,6 +1,6 @@
 import random
+import ./design { Design }
 import ./planner { Survey }
-import ./queues { Design }
 import ./sketches { count_changes, own_order, queue_of, scattered }
 
 fn ways_of(queue: Queue) -> List<List<Way>> {

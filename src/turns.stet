@@ -170,7 +170,8 @@ fn Puzzle.search(self, width: Size?) -> Found {
   Found { picks: picks_up_to(best.last, trail), changes: best.changes, is_complete }
 }
 
-pub spec fn are_for(ways: [List<Way>], needle: Text?, wait: Size, queue: Queue) -> Bool {
+// The needle and the wait are this queue's, and each of its designs has enough ways.
+pub spec fn are_all_enough(ways: [List<Way>], needle: Text?, wait: Size, queue: Queue) -> Bool {
   queue.needle == needle
     and queue.wait == wait
     and queue.designs.size == ways.size
@@ -180,7 +181,7 @@ pub spec fn are_for(ways: [List<Way>], needle: Text?, wait: Size, queue: Queue) 
 // No queue for which these ways are enough can be sewn with fewer changes.
 pub spec fn is_least(ways: [List<Way>], needle: Text?, wait: Size, changes: Int) -> Bool {
   every queue: Queue {
-    if are_for(ways, needle, wait, queue) { queue.no_order_needs_fewer(changes) }
+    if are_all_enough(ways, needle, wait, queue) { queue.no_order_needs_fewer(changes) }
   }
 }
 

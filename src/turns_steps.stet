@@ -5,7 +5,7 @@ part of turns
 spec data Rival { queue: Queue, turns: List<Sewing> }
 
 spec fn Puzzle.allows(self, rival: Rival) -> Bool {
-  are_for(@ways, @needle, @wait, rival.queue) and rival.queue.allows(rival.turns)
+  are_all_enough(@ways, @needle, @wait, rival.queue) and rival.queue.allows(rival.turns)
 }
 
 // `progress` has sewn the designs of the rival's first `count` turns, and could go on as the rival

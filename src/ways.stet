@@ -2,12 +2,12 @@
 // the color that it begins with and the one that it ends with, so there's a search for each pair.
 part ways_enough
 
-import ./design { Patch, Run }
+import ./design { Design, Patch, Run }
 import ./figures { changes_in }
 import ./framed { changes_between }
 import ./overlaps
 import ./planner { Survey }
-import ./queues { Design, Queue, Sewing }
+import ./queues { Queue, Sewing }
 import ./rules
 import ./search
 
