@@ -79,9 +79,9 @@ fn read_queue(options: Options) -> Queue {
 // Gives the failures of planning their message and exit code.
 fn planning<T>(
   label: Str,
-  step: fn() -> T fails glue.LibraryError | tasks.StopReport | planner.ImpossibleOverlaps | plan.BrokenRule,
+  work: fn() -> T fails glue.LibraryError | tasks.StopReport | planner.ImpossibleOverlaps | plan.BrokenRule,
 ) -> T {
-  step() catch e {
+  work() catch e {
     message: Text = match e {
       glue.LibraryError(error) => "the old Python module failed: {error.message}"
       tasks.StopReport(_) => "the old Python module stopped, or gave an answer of the wrong type"

@@ -4,7 +4,7 @@
 // what becomes free along the way. So the only choice is which color to thread next. The search
 // tries them all, one threading at a time. That can take exponential time, so when there are too
 // many partial orders it keeps the most promising ones, and no longer promises the fewest.
-part search_bound, search_steps, search_orders
+part search_bound, search_choices, search_orders
 
 import bitset { BitSet }
 import ./design { Patch, Run }
@@ -12,12 +12,12 @@ import ./figures { changes_in, no_order_needs_fewer }
 import ./overlaps
 import ./rules { keeps_overlaps, sews_each_once }
 
-// Roughly how many steps one pass may take. It's a count and not a time, so that a design gets the
-// same order on every machine.
+// Roughly how much effort one pass may take, where looking at one patch or overlap takes 1. It's a
+// count and not a time, so that a design gets the same order on every machine.
 pub const default_effort = 1_000_000_000
 
-// What copying and ranking one partial order costs, in the same steps.
-const steps_per_choice = 100
+// The effort of copying and ranking one partial order.
+const effort_per_choice = 100
 
 // Colors are numbered in order of their first use.
 type Puzzle {
@@ -162,7 +162,7 @@ fn Puzzle.start(self) -> Progress {
 // Returns what each color that's worth threading next would lead to.
 fn Puzzle.choices(self, progress: Progress) -> List<Progress> {
   proved require @is_sound(progress)
-  claim every choice in result { @is_step(progress, choice) }
+  claim every choice in result { @may_lead_to(progress, choice) }
   claim @are_enough(progress.sewn, result)
   claim every rival: Rival {
     if @allows(rival) and rival.is_matched_by(progress) and progress.runs_needed > 0 {
@@ -279,10 +279,10 @@ fn Puzzle.follow(self, patches: [Patch], threaded: [Size]) -> List<Run> {
   runs
 }
 
-// The steps in a pass that keeps just one partial order of each length, up to `runs`.
+// The effort of a pass that keeps just one partial order of each length, up to `runs`.
 pub fn least_effort(patches: [Patch], beneath: [List<Size>], runs: Size) -> Int {
   colors = Set.of(patches.map(patch => patch.color)).size
-  runs * (patches.size + beneath.sum(lower => lower.size) + steps_per_choice * colors)
+  runs * (patches.size + beneath.sum(lower => lower.size) + effort_per_choice * colors)
 }
 
 // `is_fewest` means that the search ruled out every order with fewer runs.
@@ -299,7 +299,7 @@ pub fn fewest_changes(
   claim terminates
 
   puzzle = Puzzle.new(patches, beneath)
-  steps_per_progress = least_effort(patches, beneath, 1)
+  effort_per_progress = least_effort(patches, beneath, 1)
 
   // Starting from the design's own order of colors means that the result is never worse than that.
   var runs = puzzle.follow(patches, puzzle.color_of), width = 1
@@ -314,7 +314,7 @@ pub fn fewest_changes(
     }
 
     width *= 4
-    if pass.is_complete or width * runs.size * steps_per_progress > effort {
+    if pass.is_complete or width * runs.size * effort_per_progress > effort {
       return Found { runs, is_fewest: pass.is_complete }
     }
   }

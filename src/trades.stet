@@ -1,6 +1,6 @@
 // Puts neighboring turns back in listed order wherever that costs no thread change. A search that
 // had to leave orders out may have had them trade places for nothing.
-part trades_steps
+part trades_ends
 
 import ./design { Run, is_change, thread_changes }
 import ./figures { first_color, last_color }

@@ -3,7 +3,7 @@
 // What's best for the rest of a queue only depends on which designs are done and what's in the
 // needle. So the search keeps the best beginning for each of those, one turn at a time. When there
 // are too many it keeps the most promising ones, and no longer promises the fewest.
-part turns_steps
+part turns_rivals
 
 import bitset { BitSet }
 import ./design { is_change, thread_changes }
@@ -89,7 +89,7 @@ fn Layer.add_turn(edit self, from: Progress, previous: Size?, listed: Size, ways
   for number, way in ways {
     invariant every each in ways[..number] {
       if thread_changes(each, from.needle) == fewest {
-        any to in @kept { is_step(from, listed, each, to) }
+        any to in @kept { is_next_turn(from, listed, each, to) }
       }
     }
 

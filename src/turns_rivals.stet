@@ -40,7 +40,7 @@ spec fn is_cheapest(way: Way, ways: [Way], needle: Text?) -> Bool {
   every other in ways { thread_changes(way, needle) <= thread_changes(other, needle) }
 }
 
-spec fn is_step(from: Progress, listed: Int, way: Way, to: Progress) -> Bool {
+spec fn is_next_turn(from: Progress, listed: Int, way: Way, to: Progress) -> Bool {
   to.needle == way[way.size - 1].color
     and to.changes <= from.changes + thread_changes(way, from.needle)
     and every each: Int { to.done.has(each) == (each == listed or from.done.has(each)) }
@@ -49,7 +49,7 @@ spec fn is_step(from: Progress, listed: Int, way: Way, to: Progress) -> Bool {
 spec fn has_tried(next: [Progress], from: Progress, listed: Int, ways: [Way]) -> Bool {
   every way in ways {
     if is_cheapest(way, ways, from.needle) {
-      any to in next { is_step(from, listed, way, to) }
+      any to in next { is_next_turn(from, listed, way, to) }
     }
   }
 }
@@ -92,7 +92,7 @@ proof fn a_cheapest_way_is_as_good(ways: [Way], way: Way, needle: Text?, next: T
   }
 }
 
-proof fn step_keeps_up(
+proof fn turn_keeps_up(
   rival: Rival,
   place: Size,
   from: Progress,
@@ -111,12 +111,12 @@ proof fn step_keeps_up(
   require changes_between(before, way, after)
     <= figures.changes_in(rival.queue.patches_of(turn), turn.order)
   require changes_between(from.needle, other, after) <= changes_between(from.needle, way, after)
-  require is_step(from, turn.listed, other, to)
+  require is_next_turn(from, turn.listed, other, to)
 
   claim rival.is_matched_by(to, place + 1)
 }
 
-proof fn some_step_keeps_up(
+proof fn some_turn_keeps_up(
   puzzle: Puzzle,
   rival: Rival,
   from: Progress,
@@ -142,12 +142,12 @@ proof fn some_step_keeps_up(
     prove every other in own {
       every to in next {
         if changes_between(from.needle, other, after) <= changes_between(from.needle, way, after)
-            and is_step(from, turn.listed, other, to) {
+            and is_next_turn(from, turn.listed, other, to) {
           rival.is_matched_by(to, place + 1)
         }
       }
     } by {
-      step_keeps_up(rival, place, from, way, other, to)
+      turn_keeps_up(rival, place, from, way, other, to)
     }
   }
 }
@@ -164,6 +164,6 @@ proof fn layer_keeps_up(puzzle: Puzzle, kept: [Progress], place: Size, next: [Pr
       }
     }
   } by {
-    some_step_keeps_up(puzzle, rival, from, place, next)
+    some_turn_keeps_up(puzzle, rival, from, place, next)
   }
 }

@@ -23,7 +23,7 @@ spec fn Puzzle.adds_only(self, color: Size, before: BitSet, after: BitSet) -> Bo
   }
 }
 
-spec fn Puzzle.is_step(self, from: Progress, to: Progress) -> Bool {
+spec fn Puzzle.may_lead_to(self, from: Progress, to: Progress) -> Bool {
   @is_sound(to) and includes(to.sewn, from.sewn) and to.threaded.size == from.threaded.size + 1
 }
 
@@ -137,7 +137,7 @@ proof fn some_choice_keeps_up(
 ) {
   require puzzle.allows(rival), rival.is_matched_by(progress), rival.runs_left(progress.sewn, 0) > 0
   require puzzle.are_enough(progress.sewn, choices)
-  require every choice in choices { puzzle.is_step(progress, choice) }
+  require every choice in choices { puzzle.may_lead_to(progress, choice) }
   claim rival.is_followed_by(choices)
 
   sewn = progress.sewn
