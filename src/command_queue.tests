@@ -387,7 +387,7 @@ test "neighboring turns in a long queue don't trade places for nothing" with sce
   var stdout = ""
   for place, pair in sewn {
     (ground, dot) = (colors[pair[0]], colors[pair[1]])
-    threading = match place + 1 {
+    action = match place + 1 {
       1 => "Thread the needle with {ground}"
       12 => "Change to {ground}"
       else => "Keep {ground} in the needle"
@@ -395,7 +395,7 @@ test "neighboring turns in a long queue don't trade places for nothing" with sce
 
     stdout.add("""
       Turn {place + 1}: {pair}
-      1. {threading}, and sew:
+      1. {action}, and sew:
            ground (patch 1), starting at 0 0
       2. Change to {dot}, and sew:
            dot (patch 2), starting at 1 0

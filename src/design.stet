@@ -23,8 +23,9 @@ pub data Patch { name: Text, color: Text, cells: Frozen<Cells> }
 
 pub type Design = List<Patch> where it.size > 0
 
-// What's sewn with one threading of the needle. A patch is named by its index in the design.
-pub data Run { color: Text, patches: List<Size> }
+// One of the numbered instructions: a thread, and what's sewn with it before the next. A patch is
+// named by its index in the design.
+pub data Step { color: Text, patches: List<Size> }
 
 // Threading an empty needle isn't a change, and nor is having nothing more to sew.
 pub fn is_change(from: Str?, to: Str?) -> Bool {
@@ -32,13 +33,13 @@ pub fn is_change(from: Str?, to: Str?) -> Bool {
 }
 
 // `needle` is the color that's already threaded, if any is.
-pub fn thread_changes(runs: [Run], needle: Str? = none) -> Int {
-  first = runs.first() else return 0
-  Int(is_change(needle, first.color)) + runs.size - 1
+pub fn thread_changes(steps: [Step], needle: Str? = none) -> Int {
+  first = steps.first() else return 0
+  Int(is_change(needle, first.color)) + steps.size - 1
 }
 
-pub fn sewing_order(runs: [Run]) -> List<Size> { runs.flat_map(run => run.patches) }
+pub fn sewing_order(steps: [Step]) -> List<Size> { steps.flat_map(step => step.patches) }
 
-pub spec fn same_threadings(first: [Run], second: [Run]) -> Bool {
+pub spec fn same_step_colors(first: [Step], second: [Step]) -> Bool {
   first.size == second.size and every at in 0..first.size { first[at].color == second[at].color }
 }

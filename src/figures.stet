@@ -1,8 +1,8 @@
-// The numbers by which two orders are compared. They're worked out from the runs, and claimed to be
-// what someone would count while sewing the patches one after another.
-import ./design { Patch, Run, is_change }
+// The numbers by which two orders are compared. They're worked out from the steps, and claimed to
+// be what someone would count while sewing the patches one after another.
+import ./design { Patch, Step, is_change }
 import ./lengths { jump_length }
-import ./rules { keeps_overlaps, sews_each_once, uses_own_colors, wastes_no_threading }
+import ./rules { keeps_overlaps, sews_each_once, uses_own_colors, wastes_no_step }
 
 pub spec fn same_color(patches: [Patch], first: Size, second: Size) -> Bool {
   patches.get(first)?.color == patches.get(second)?.color
@@ -47,22 +47,22 @@ pub spec fn no_order_needs_fewer(patches: [Patch], changes: Int) -> Bool {
 // `length` is in `lengths.units_per_cell`.
 pub data Figures { changes: Int, jumps: Int, length: Int }
 
-pub spec fn Figures.describe(self, patches: [Patch], runs: [Run], needle: Text?) -> Bool {
-  order = runs.flat_map(run => run.patches)
+pub spec fn Figures.describe(self, patches: [Patch], steps: [Step], needle: Text?) -> Bool {
+  order = steps.flat_map(step => step.patches)
   @changes == changes_from(needle, patches, order)
     and @jumps == jumps_in(patches, order)
-    and @length == jump_length(patches, runs)
+    and @length == jump_length(patches, steps)
 }
 
-pub fn Figures.of(patches: [Patch], runs: [Run], needle: Text? = none) -> Figures {
-  proved require uses_own_colors(patches, runs) and wastes_no_threading(runs)
-  claim result.describe(patches, runs, needle)
+pub fn Figures.of(patches: [Patch], steps: [Step], needle: Text? = none) -> Figures {
+  proved require uses_own_colors(patches, steps) and wastes_no_step(steps)
+  claim result.describe(patches, steps, needle)
 
-  proof each_run_is_a_change(patches, runs)
+  proof each_step_is_a_change(patches, steps)
   Figures {
-    changes: design.thread_changes(runs, needle),
-    jumps: design.sewing_order(runs).size - runs.size,
-    length: lengths.total_length(patches, runs),
+    changes: design.thread_changes(steps, needle),
+    jumps: design.sewing_order(steps).size - steps.size,
+    length: lengths.total_length(patches, steps),
   }
 }
 
@@ -81,17 +81,17 @@ proof fn one_color_adds_one_change(patches: [Patch], done: [Size], more: [Size])
   }
 }
 
-pub proof fn each_run_is_a_change(patches: [Patch], runs: [Run]) {
-  require uses_own_colors(patches, runs), wastes_no_threading(runs)
+pub proof fn each_step_is_a_change(patches: [Patch], steps: [Step]) {
+  require uses_own_colors(patches, steps), wastes_no_step(steps)
 
-  spec order = runs.flat_map(run => run.patches)
-  claim changes_in(patches, order) == max(runs.size - 1, 0)
-  claim first_color(patches, order) == runs.first()?.color
-  claim if runs.last() is some(run) { order.size > 0 and order.last() == run.patches.last() }
+  spec order = steps.flat_map(step => step.patches)
+  claim changes_in(patches, order) == max(steps.size - 1, 0)
+  claim first_color(patches, order) == steps.first()?.color
+  claim if steps.last() is some(step) { order.size > 0 and order.last() == step.patches.last() }
 
-  if runs.last() is some(run) {
-    earlier = runs[..runs.size - 1]
-    each_run_is_a_change(patches, earlier)
-    one_color_adds_one_change(patches, earlier.flat_map(each => each.patches), run.patches)
+  if steps.last() is some(step) {
+    earlier = steps[..steps.size - 1]
+    each_step_is_a_change(patches, earlier)
+    one_color_adds_one_change(patches, earlier.flat_map(each => each.patches), step.patches)
   }
 }

@@ -4,7 +4,7 @@
 // above them all. The ordinary search then has to begin and end with those colors.
 part framed_orders
 
-import ./design { Cells, Design, Patch, Run, is_change, thread_changes }
+import ./design { Cells, Design, Patch, Step, is_change, thread_changes }
 import ./figures { changes_in, first_color, last_color }
 import ./overlaps
 import ./rules { keeps_overlaps, sews_each_once }
@@ -13,10 +13,10 @@ import ./search { Found }
 // No design can name this color, so a frame of it costs every order just one change.
 const no_color = ""
 
-// The changes in these runs, if `before` is in the needle and `after` is needed next.
-pub fn changes_between(before: Str?, runs: [Run], after: Str?) -> Int {
-  last = runs.last() else return Int(is_change(before, after))
-  thread_changes(runs, before) + Int(is_change(last.color, after))
+// The changes in these steps, if `before` is in the needle and `after` is needed next.
+pub fn changes_between(before: Str?, steps: [Step], after: Str?) -> Int {
+  last = steps.last() else return Int(is_change(before, after))
+  thread_changes(steps, before) + Int(is_change(last.color, after))
 }
 
 // An order that follows the rules, and begins and ends with these colors, where they're given.
@@ -62,11 +62,11 @@ fn overlaps_with_frame(beneath: [List<Size>]) -> List<List<Size>> {
   framed
 }
 
-fn without_frame(runs: [Run], patch_count: Size) -> List<Run> {
-  var inner = List<Run>()
-  for run in runs {
-    patches = run.patches.filter(index => 1 <= index <= patch_count).map(index => Size(index - 1))
-    if not patches.is_empty() { inner.push(Run { color: run.color, patches }) }
+fn without_frame(steps: [Step], patch_count: Size) -> List<Step> {
+  var inner = List<Step>()
+  for step in steps {
+    patches = step.patches.filter(index => 1 <= index <= patch_count).map(index => Size(index - 1))
+    if not patches.is_empty() { inner.push(Step { color: step.color, patches }) }
   }
 
   inner
@@ -82,19 +82,19 @@ pub fn fewest_between(
 ) -> Found {
   proved require overlaps.are_real(patches, beneath)
   claim if result.is_fewest {
-    none_fits_better(patches, before, after, changes_between(before, result.runs, after))
+    none_fits_better(patches, before, after, changes_between(before, result.steps, after))
   }
 
   framed = with_frame(patches, before else no_color, after else no_color)
   found = search.fewest_changes(framed, overlaps_with_frame(beneath), effort)
-  runs = without_frame(found.runs, patches.size)
+  steps = without_frame(found.steps, patches.size)
 
   // These are the same changes, but counting them again is simpler than proving that.
-  changes = changes_between(before, runs, after) + Int(before is none) + Int(after is none)
-  is_fewest = found.is_fewest and changes == found.runs.size - 1
+  changes = changes_between(before, steps, after) + Int(before is none) + Int(after is none)
+  is_fewest = found.is_fewest and changes == found.steps.size - 1
   proof if is_fewest {
-    frame_rules_out(framed, patches, before, after, changes_between(before, runs, after))
+    frame_rules_out(framed, patches, before, after, changes_between(before, steps, after))
   }
 
-  Found { runs, is_fewest }
+  Found { steps, is_fewest }
 }

@@ -5,20 +5,20 @@ fn search_between(before: Text?, patches: Design, after: Text?) -> Found {
   fewest_between(patches, all_overlaps(patches), before, after, search.default_effort)
 }
 
-fn threadings(before: Text?, words: [Str], after: Text?) -> Text {
-  search_between(before, stacks(words), after).runs.map(run => run.color).join("")
+fn step_colors(before: Text?, words: [Str], after: Text?) -> Text {
+  search_between(before, stacks(words), after).steps.map(step => step.color).join("")
 }
 
 test "an order begins and ends with the colors around it, if it can" {
-  expect threadings("b", ["r", "g", "b"], "r") == "bgr"
-  expect threadings("b", ["r", "g", "b"], none) == "brg"
-  expect threadings(none, ["r", "g", "b"], "r") == "gbr"
-  expect threadings("b", ["rgb"], "r") == "rgb"
+  expect step_colors("b", ["r", "g", "b"], "r") == "bgr"
+  expect step_colors("b", ["r", "g", "b"], none) == "brg"
+  expect step_colors(none, ["r", "g", "b"], "r") == "gbr"
+  expect step_colors("b", ["rgb"], "r") == "rgb"
 }
 
-test "one more run is worth it if it saves a change at both ends" {
-  expect threadings(none, ["rg", "gr", "rb", "br"], none) == "rgbr"
-  expect threadings("g", ["rg", "gr", "rb", "br"], "b") == "gbrgb"
+test "one more step is worth it if it saves a change at both ends" {
+  expect step_colors(none, ["rg", "gr", "rb", "br"], none) == "rgbr"
+  expect step_colors("g", ["rg", "gr", "rb", "br"], "b") == "gbrgb"
 }
 
 test "no order needs fewer changes between two threads than the one that's found" (
@@ -31,8 +31,8 @@ test "no order needs fewer changes between two threads than the one that's found
   (before, after) = (from.map(thread => "{thread.name}"), to.map(thread => "{thread.name}"))
   found = search_between(before, patches, after)
   orders = all_orders(patches)
-  expect found.is_fewest and orders.has(design.sewing_order(found.runs))
-  expect rules.check_own_colors(patches, found.runs) and rules.check_threadings(found.runs)
+  expect found.is_fewest and orders.has(design.sewing_order(found.steps))
+  expect rules.check_own_colors(patches, found.steps) and rules.check_no_wasted_step(found.steps)
 
   costs = orders.map(order => {
     var colors = order.map(index => patches[index].color)
@@ -41,5 +41,5 @@ test "no order needs fewer changes between two threads than the one that's found
     count_changes(colors)
   })
 
-  expect costs.min() == changes_between(before, found.runs, after)
+  expect costs.min() == changes_between(before, found.steps, after)
 }

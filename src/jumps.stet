@@ -1,7 +1,7 @@
-// Shortens the jumps between the patches of one run. No patch leaves its run, so this can't add a
+// Shortens the jumps between the patches of one step. No patch leaves its step, so this can't add a
 // thread change.
-import ./design { Cell, Patch, Run }
-import ./lengths { Span, distance, jump_at, last_cell, length_along, run_length, spans_of }
+import ./design { Cell, Patch, Step }
+import ./lengths { Span, distance, jump_at, last_cell, length_along, step_length, spans_of }
 
 // The most patches that are moved at once. More finds slightly shorter routes, but takes longer.
 const longest_stretch = 32
@@ -9,7 +9,7 @@ const longest_stretch = 32
 // Most routes settle in under 20 passes. But a stray patch only moves back by one stretch in each.
 const most_passes = 32
 
-// A patch of the run. `waits_for` has the numbers of the stops that have to come before it.
+// A patch of the step. `waits_for` has the numbers of the stops that have to come before it.
 type Stop { start: Cell, end: Cell, waits_for: List<Size> }
 
 spec fn span_of_stop(stops: [Stop], number: Size) -> Span? {
@@ -135,17 +135,17 @@ fn improved(stops: [Stop], take order: List<Size>) -> Route {
   route
 }
 
-// `beneath` lists, for each patch, the patches that have to be sewn before it. `run` has to follow
+// `beneath` lists, for each patch, the patches that have to be sewn before it. `step` has to follow
 // that already.
-pub fn shorten(patches: [Patch], beneath: [List<Size>], run: Run) -> Run {
-  claim result.color == run.color
-  claim run_length(patches, result) <= run_length(patches, run)
+pub fn shorten(patches: [Patch], beneath: [List<Size>], step: Step) -> Step {
+  claim result.color == step.color
+  claim step_length(patches, result) <= step_length(patches, step)
 
   var numbers = Map<Size, Size>(), stops = List<Stop>()
-  for number, index in run.patches {
+  for number, index in step.patches {
     invariant stops.size == number
     invariant every each in 0..number {
-      span_of_stop(stops, each) == lengths.span_of(patches, run.patches[each])
+      span_of_stop(stops, each) == lengths.span_of(patches, step.patches[each])
     }
 
     numbers[index] = number
@@ -153,13 +153,13 @@ pub fn shorten(patches: [Patch], beneath: [List<Size>], run: Run) -> Run {
     stops.push(Stop { start: patches[index].cells[0], end: last_cell(patches[index]), waits_for })
   }
 
-  // The run's own order is one of the starting points, so the result is never longer than that.
+  // The step's own order is one of the starting points, so the result is never longer than that.
   as_given = List.filled_by(stops.size, number => Size(number))
-  prove spans_along(stops, as_given) == spans_of(patches, run.patches)
+  prove spans_along(stops, as_given) == spans_of(patches, step.patches)
   own = improved(stops, as_given)
   nearest = improved(stops, nearest_first(stops))
   best = if nearest.length() < own.length() { nearest.order } else { own.order }
-  shortened = best.map(number => run.patches[number])
+  shortened = best.map(number => step.patches[number])
   prove spans_along(stops, best) == spans_of(patches, shortened)
-  Run { color: run.color, patches: shortened }
+  Step { color: step.color, patches: shortened }
 }

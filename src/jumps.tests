@@ -2,14 +2,14 @@ import ./lengths { total_length }
 import ./plan { Plan }
 import ./sketches { Sketch, all_overlaps, own_order, rectangle, scattered, sketched }
 
-// Shortens each run of the design's own order, and fails if that breaks a rule or lengthens one.
-fn checked_shorten(patches: [Patch]) -> List<Run> {
+// Shortens each step of the design's own order, and fails if that breaks a rule or lengthens one.
+fn checked_shorten(patches: [Patch]) -> List<Step> {
   beneath = all_overlaps(patches)
   before = own_order(patches)
-  after = before.map(run => shorten(patches, beneath, run))
+  after = before.map(step => shorten(patches, beneath, step))
   _ = Plan.checked(patches, before, after)
-  for at, run in before {
-    expect total_length(patches, [after[at]]) <= total_length(patches, [run])
+  for at, step in before {
+    expect total_length(patches, [after[at]]) <= total_length(patches, [step])
   }
 
   after
@@ -25,7 +25,7 @@ test "overlapping patches of one color keep their order, though it's the longer 
   expect checked_shorten(patches)[0].patches == [0, 1]
 }
 
-test "shortening keeps the rules, and never lengthens a run" (
+test "shortening keeps the rules, and never lengthens a step" (
   sketches: List<Sketch>,
   is_one_color: Bool,
 ) {
@@ -37,7 +37,7 @@ test "shortening keeps the rules, and never lengthens a run" (
   _ = checked_shorten(patches)
 }
 
-test "a long run gets much shorter" {
+test "a long step's jumps get much shorter" {
   patches = scattered(2, 200, 1, 60)
   expect total_length(patches, checked_shorten(patches)) * 6
     < total_length(patches, own_order(patches))
@@ -46,7 +46,7 @@ test "a long run gets much shorter" {
 // The shortest way to finish `done`, found by trying every order that's allowed.
 fn shortest_by_model(patches: [Patch], beneath: [List<Size>], done: List<Size>) -> Int {
   if done.size == patches.size {
-    return total_length(patches, [Run { color: "", patches: done }])
+    return total_length(patches, [Step { color: "", patches: done }])
   }
 
   var shortest = Int.max_value()
@@ -59,7 +59,7 @@ fn shortest_by_model(patches: [Patch], beneath: [List<Size>], done: List<Size>) 
   shortest
 }
 
-test "small runs come within 1% of the shortest, on average" {
+test "the jumps of a small step come within 1% of the shortest, on average" {
   var found = 0, shortest = 0
   for seed in 0..100 {
     patches = scattered(u64(seed), 6, 1, 10)

@@ -1,5 +1,5 @@
 // How long the jumps are, and what moving patches does to that.
-import ./design { Cell, Patch, Run }
+import ./design { Cell, Patch, Step }
 
 // Lengths are in hundredths of a cell. With whole numbers, rounding can't make two routes each look
 // shorter than the other.
@@ -43,32 +43,32 @@ pub spec fn length_along(spans: [Span?]) -> Int {
   length_along(spans[..last]) + jump(spans[last - 1], spans[last])
 }
 
-pub spec fn run_length(patches: [Patch], run: Run) -> Int {
-  length_along(spans_of(patches, run.patches))
+pub spec fn step_length(patches: [Patch], step: Step) -> Int {
+  length_along(spans_of(patches, step.patches))
 }
 
-// The thread is cut between runs, so there's no jump from one to the next.
-pub spec fn jump_length(patches: [Patch], runs: [Run]) -> Int {
-  runs.sum(run => run_length(patches, run))
+// The thread is cut between steps, so there's no jump from one to the next.
+pub spec fn jump_length(patches: [Patch], steps: [Step]) -> Int {
+  steps.sum(step => step_length(patches, step))
 }
 
 pub fn last_cell(patch: Patch) -> Cell { patch.cells[patch.cells.size - 1] }
 
 pub fn between(from: Patch, to: Patch) -> Int { distance(last_cell(from), to.cells[0]) }
 
-pub fn total_length(patches: [Patch], runs: [Run]) -> Int {
-  claim result == jump_length(patches, runs)
+pub fn total_length(patches: [Patch], steps: [Step]) -> Int {
+  claim result == jump_length(patches, steps)
 
   var total = 0
-  for number, run in runs {
-    invariant total == jump_length(patches, runs[..number])
+  for number, step in steps {
+    invariant total == jump_length(patches, steps[..number])
 
-    for at in 1..run.patches.size {
+    for at in 1..step.patches.size {
       invariant total
-        == jump_length(patches, runs[..number])
-          + length_along(spans_of(patches, run.patches).first_items(at))
+        == jump_length(patches, steps[..number])
+          + length_along(spans_of(patches, step.patches).first_items(at))
 
-      total += between(patches[run.patches[at - 1]], patches[run.patches[at]])
+      total += between(patches[step.patches[at - 1]], patches[step.patches[at]])
     }
   }
 

@@ -4,7 +4,7 @@ import struct
 from functools import reduce
 
 import patch_order
-from stet import Run
+from stet import Step
 
 # Each cell is a tuple, and by default Python would look for garbage after every 700 of them.
 gc.set_threshold(1_000_000)
@@ -22,5 +22,5 @@ def find_overlaps(pieces: list[list[bytes]]) -> list[list[int]]:
     return reduce(joined, map(overlaps_in, pieces))
 
 
-def merge_neighbors(colors: list[str]) -> list[Run]:
-    return [Run(color, indexes) for color, indexes in patch_order.merge_neighbors(colors)]
+def merge_neighbors(colors: list[str]) -> list[Step]:
+    return [Step(color, indexes) for color, indexes in patch_order.merge_neighbors(colors)]

@@ -1,6 +1,6 @@
 // The old Python module, legacy/patch_order.py. The glue in old_module.py answers this port.
 import glue
-import ./design { Patch, Run }
+import ./design { Patch, Step }
 
 // A patch's cells, as the x and then the y of each, in 8 bytes apiece with the lowest first. Python
 // reads those several times faster than a record for each cell.
@@ -42,6 +42,6 @@ pub port OldModule {
   // may also list those that are further down.
   find_overlaps(pieces: [Piece]) readonly -> List<List<Size>> fails glue.LibraryError
 
-  // Returns the design's own order, with neighboring patches of one color joined in a run.
-  merge_neighbors(colors: [Text]) readonly -> List<Run> fails glue.LibraryError
+  // Returns the design's own order, with neighboring patches of one color joined in a step.
+  merge_neighbors(colors: [Text]) readonly -> List<Step> fails glue.LibraryError
 }

@@ -3,9 +3,9 @@ import ./sketches { Sketch, rectangle, sketched }
 
 test "the old module only joins neighbors of one color" {
   expect OldModule.merge_neighbors(["red", "red", "blue", "red"]) == [
-    Run { color: "red", patches: [0, 1] },
-    Run { color: "blue", patches: [2] },
-    Run { color: "red", patches: [3] },
+    Step { color: "red", patches: [0, 1] },
+    Step { color: "blue", patches: [2] },
+    Step { color: "red", patches: [3] },
   ]
 }
 

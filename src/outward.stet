@@ -1,22 +1,22 @@
-// Reorders each run of a finished plan, so that it's sewn from the design's middle outward. No
-// patch leaves its run, so this can't add a thread change.
-import ./design { Patch, Run, same_threadings }
+// Reorders each step of a finished plan, so that it's sewn from the design's middle outward. No
+// patch leaves its step, so this can't add a thread change.
+import ./design { Patch, Step, same_step_colors }
 import ./middle { distance_of }
 import ./overlaps { overlap }
 import ./plan { Plan }
 
 // The same colors and the same patches in each step, in whatever order.
-pub spec fn same_steps(first: [Run], second: [Run]) -> Bool {
-  same_threadings(first, second)
+pub spec fn same_steps(first: [Step], second: [Step]) -> Bool {
+  same_step_colors(first, second)
     and every at in 0..first.size { is_permutation(first[at].patches, second[at].patches) }
 }
 
 // Nothing differs but the order inside each step of the new order.
 pub spec fn keeps_steps(plan: Plan, usual: Plan) -> Bool {
   plan.patches == usual.patches
-    and plan.old_runs == usual.old_runs
+    and plan.old_steps == usual.old_steps
     and plan.needle == usual.needle
-    and same_steps(plan.new_runs, usual.new_runs)
+    and same_steps(plan.new_steps, usual.new_steps)
 }
 
 // Of two patches that are equally near, the one with the lower number goes first.
@@ -36,8 +36,8 @@ pub spec fn goes_outward(patches: [Patch], order: [Size]) -> Bool {
   }
 }
 
-pub spec fn each_goes_outward(patches: [Patch], runs: [Run]) -> Bool {
-  every run in runs { goes_outward(patches, run.patches) }
+pub spec fn each_goes_outward(patches: [Patch], steps: [Step]) -> Bool {
+  every step in steps { goes_outward(patches, step.patches) }
 }
 
 // These two stand for `is_nearer` and `overlap`, in terms of the lists that the code works from.
@@ -95,8 +95,8 @@ fn nearest_first(
   order
 }
 
-pub fn runs_for(plan: Plan) -> List<Run> {
-  claim same_steps(result, plan.new_runs)
+pub fn steps_for(plan: Plan) -> List<Step> {
+  claim same_steps(result, plan.new_steps)
   claim each_goes_outward(plan.patches, result)
 
   distances = middle.distances(plan.patches)
@@ -105,11 +105,11 @@ pub fn runs_for(plan: Plan) -> List<Run> {
   // already passed its checks.
   beneath = overlaps.directly_beneath(plan.patches)
 
-  var runs = List<Run>(), is_sewn = List.filled(plan.patches.size, false)
-  for run in plan.new_runs {
-    patches = nearest_first(run.patches, distances, beneath, edit is_sewn)
-    runs.push(Run { color: run.color, patches })
+  var steps = List<Step>(), is_sewn = List.filled(plan.patches.size, false)
+  for step in plan.new_steps {
+    patches = nearest_first(step.patches, distances, beneath, edit is_sewn)
+    steps.push(Step { color: step.color, patches })
   }
 
-  runs
+  steps
 }

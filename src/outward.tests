@@ -1,23 +1,23 @@
 import ./sketches { Sketch, orders_where, own_order, rectangle, share_a_cell, sketched }
 
 // Reorders each step of the design's own order.
-fn steps(patches: [Patch]) -> List<List<Size>> {
-  runs_for(Plan.checked(patches, own_order(patches), own_order(patches))).map(run => run.patches)
+fn outward_steps(patches: [Patch]) -> List<List<Size>> {
+  steps_for(Plan.checked(patches, own_order(patches), own_order(patches))).map(step => step.patches)
 }
 
 test "the nearest patch comes first, and the lower number wins a tie" {
-  expect steps([0, 2, 4, 6, 8].map(x => rectangle("red", x, 0))) == [[2, 1, 3, 0, 4]]
+  expect outward_steps([0, 2, 4, 6, 8].map(x => rectangle("red", x, 0))) == [[2, 1, 3, 0, 4]]
 }
 
 test "every step works outward from the whole design's middle" {
   dots = [("red", 0), ("red", 1), ("red", 2), ("blue", 9), ("blue", 8), ("red", 5)]
-  expect steps(dots.map(((color, x)) => rectangle(color, x, 0))) == [[2, 1, 0], [4, 3], [5]]
+  expect outward_steps(dots.map(((color, x)) => rectangle(color, x, 0))) == [[2, 1, 0], [4, 3], [5]]
 }
 
 test "a near patch waits for a far one beneath it, and nothing else has to wait" {
   // The middle is at 5. The bar reaches it, but lies over the dot at 0.
   dots = [0, 10, 7].map(x => rectangle("red", x, 0))
-  expect steps(dots + [rectangle("red", 0, 0, 6)]) == [[2, 0, 3, 1]]
+  expect outward_steps(dots + [rectangle("red", 0, 0, 6)]) == [[2, 0, 3, 1]]
 }
 
 // The squared distance from the design's middle to the patch's nearest cell. Floats are exact for
@@ -54,5 +54,6 @@ test "each step gets the best of the orders that keep its overlaps" (
       + blue.first_items(5).map(each => Sketch { ..each, thread: :blue })
   )
 
-  expect steps(patches) == own_order(patches).map(run => step_by_model(patches, run.patches))
+  expect outward_steps(patches)
+    == own_order(patches).map(step => step_by_model(patches, step.patches))
 }

@@ -74,12 +74,12 @@ proof fn same_patch_is_on_top(patches: [Patch], first: [Size], second: [Size], c
 pub data Finished { old_picture: Picture, new_picture: Picture }
 
 pub fn finish(plan: Plan) -> Finished {
-  claim shows(result.old_picture, plan.patches, plan.old_runs.flat_map(run => run.patches))
-  claim shows(result.new_picture, plan.patches, plan.new_runs.flat_map(run => run.patches))
+  claim shows(result.old_picture, plan.patches, plan.old_steps.flat_map(step => step.patches))
+  claim shows(result.new_picture, plan.patches, plan.new_steps.flat_map(step => step.patches))
   claim every cell: Cell { result.old_picture.get(cell) == result.new_picture.get(cell) }
 
-  old_order = design.sewing_order(plan.old_runs)
-  new_order = design.sewing_order(plan.new_runs)
+  old_order = design.sewing_order(plan.old_steps)
+  new_order = design.sewing_order(plan.new_steps)
   prove every cell: Cell {
     top_patch(plan.patches, old_order, cell) == top_patch(plan.patches, new_order, cell)
   } by {

@@ -1,18 +1,21 @@
 import ./sketches { rectangle }
 
-fn red(patches: [Size]) -> Run { Run { color: "red", patches: copy patches } }
-fn blue(patches: [Size]) -> Run { Run { color: "blue", patches: copy patches } }
+fn red(patches: [Size]) -> Step { Step { color: "red", patches: copy patches } }
+fn blue(patches: [Size]) -> Step { Step { color: "blue", patches: copy patches } }
 
 // Only the first two patches overlap.
 fn flags() -> List<Patch> {
   [rectangle("red", 0, 0, 2), rectangle("blue", 1, 0, 2), rectangle("red", 5, 0)]
 }
 
-fn check_new(runs: [Run]) -> Plan { Plan.checked(flags(), [red([0]), blue([1]), red([2])], runs) }
-fn check_old(runs: [Run]) -> Plan { Plan.checked(flags(), runs, [red([2, 0]), blue([1])]) }
+fn check_new(steps: [Step]) -> Plan {
+  Plan.checked(flags(), [red([0]), blue([1]), red([2])], steps)
+}
+
+fn check_old(steps: [Step]) -> Plan { Plan.checked(flags(), steps, [red([2, 0]), blue([1])]) }
 
 test "an order that follows the rules is accepted" {
-  expect check_new([red([2, 0]), blue([1])]).new_runs.size == 2
+  expect check_new([red([2, 0]), blue([1])]).new_steps.size == 2
 }
 
 test "an order that breaks a rule is refused" {
@@ -24,10 +27,10 @@ test "an order that breaks a rule is refused" {
   expect check_new([red([0]), blue([1]), red([2]), blue([])]) fails :no_more_changes
 }
 
-test "a threading with nothing to sew, or of the color that's already threaded, is refused" {
-  expect check_new([red([0, 2]), blue([1]), red([])]) fails :wasted_threading
-  expect check_new([blue([]), red([0, 2]), blue([1])]) fails :wasted_threading
-  expect check_new([red([0]), red([2]), blue([1])]) fails :wasted_threading
+test "a step with nothing to sew, or of the color that's already threaded, is refused" {
+  expect check_new([red([0, 2]), blue([1]), red([])]) fails :wasted_step
+  expect check_new([blue([]), red([0, 2]), blue([1])]) fails :wasted_step
+  expect check_new([red([0]), red([2]), blue([1])]) fails :wasted_step
 }
 
 test "an old order that's wrong, or looks worse than it is, is refused" {

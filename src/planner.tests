@@ -3,7 +3,7 @@ import ./sketches { Sketch, all_overlaps, own_order, rectangle, scattered, sketc
 
 test "every design gets a plan from the real Python's answers" (sketches: List<Sketch>) {
   patches = sketched(sketches)
-  expect reorder(patches).plan.old_runs == own_order(patches)
+  expect reorder(patches).plan.old_steps == own_order(patches)
 }
 
 fn sandwich() -> List<Patch> { ["red", "blue", "red"].map(color => rectangle(color, 0, 0)) }
@@ -35,17 +35,17 @@ test "the jumps are shortened once the colors are in order" {
     rectangle("red", 4, 0, 2),
   ]
 
-  expect reorder(patches).plan.new_runs.map(run => run.patches) == [[0, 3, 1], [2]]
+  expect reorder(patches).plan.new_steps.map(step => step.patches) == [[0, 3, 1], [2]]
 }
 
 test "an order that saves no thread change has no longer jumps than the old one" {
   for seed in 0..100 {
     // The first plan's order has no changes left to save.
     first = reorder(scattered(u64(seed), 20, 3, 8)).plan
-    again = reorder(design.sewing_order(first.new_runs).map(index => first.patches[index])).plan
-    expect again.new_runs.size == again.old_runs.size
-    expect lengths.total_length(again.patches, again.new_runs)
-      <= lengths.total_length(again.patches, again.old_runs)
+    again = reorder(design.sewing_order(first.new_steps).map(index => first.patches[index])).plan
+    expect again.new_steps.size == again.old_steps.size
+    expect lengths.total_length(again.patches, again.new_steps)
+      <= lengths.total_length(again.patches, again.old_steps)
   }
 }
 

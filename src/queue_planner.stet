@@ -23,8 +23,8 @@ pub spec fn are_for(surveys: [Survey], queue: Queue) -> Bool {
 fn changes_one_by_one(queue: Queue, surveys: [Survey]) -> Int {
   var changes = 0, needle = queue.needle
   for survey in surveys {
-    changes += thread_changes(survey.alone.runs, needle)
-    needle = survey.alone.runs.last()?.color
+    changes += thread_changes(survey.alone.steps, needle)
+    needle = survey.alone.steps.last()?.color
   }
 
   changes
@@ -59,8 +59,8 @@ pub fn reorder(queue: Queue, surveys: [Survey]) -> Outcome {
   proposals = picks.map(pick => {
     survey = surveys[pick.listed]
     way = all_ways[pick.listed][pick.way]
-    new_runs = regroup.shorten_jumps(queue.designs[pick.listed], survey.beneath, way)
-    Proposal { listed: pick.listed, old_runs: survey.old_runs, new_runs }
+    new_steps = regroup.shorten_jumps(queue.designs[pick.listed], survey.beneath, way)
+    Proposal { listed: pick.listed, old_steps: survey.old_steps, new_steps }
   })
 
   schedule = Schedule.checked(queue, proposals)
@@ -89,7 +89,7 @@ pub fn Outcome.sewn_outward(self) -> Outcome {
 
   claim if succeeds {
     every turn in result.schedule.turns {
-      outward.each_goes_outward(turn.plan.patches, turn.plan.new_runs)
+      outward.each_goes_outward(turn.plan.patches, turn.plan.new_steps)
     }
   }
 
@@ -99,8 +99,8 @@ pub fn Outcome.sewn_outward(self) -> Outcome {
   proposals = parallel.map(@schedule.turns, turn => {
     Proposal {
       listed: turn.listed,
-      old_runs: turn.plan.old_runs,
-      new_runs: outward.runs_for(turn.plan),
+      old_steps: turn.plan.old_steps,
+      new_steps: outward.steps_for(turn.plan),
     }
   })
 

@@ -7,12 +7,12 @@ import ./sketches {
 
 fn planned(queue: Queue) -> Outcome { reorder(queue, queue.designs.map(each => Survey.of(each))) }
 
-fn threadings(queue: Queue) -> List<Text> {
-  planned(queue).schedule.turns.map(turn => turn.plan.new_runs.map(run => run.color).join(""))
+fn step_colors(queue: Queue) -> List<Text> {
+  planned(queue).schedule.turns.map(turn => turn.plan.new_steps.map(step => step.color).join(""))
 }
 
 test "a design ends with the thread that the next one needs" {
-  expect threadings(queue_of(["r w", "rb"])) == ["wr", "rb"]
+  expect step_colors(queue_of(["r w", "rb"])) == ["wr", "rb"]
 }
 
 test "a turn takes a step more than its old order if that saves the queue a change" {
@@ -20,7 +20,7 @@ test "a turn takes a step more than its old order if that saves the queue a chan
   dots = [("r", 0), ("r", 2), ("g", 0), ("g", 1), ("b", 2), ("b", 3), ("r", 1), ("r", 3)]
   var designs = copy queue.designs
   designs[1] = dots.map(((color, x)) => rectangle(color, x, 0))
-  expect threadings(Queue { ..queue, designs }) == ["xg", "gbrgb", "by"]
+  expect step_colors(Queue { ..queue, designs }) == ["xg", "gbrgb", "by"]
 }
 
 // The fewest changes for these turns, found by trying every order of each design's patches after
@@ -79,7 +79,7 @@ test "a queue that's too long to search in full still beats planning each design
   designs = List.filled_by(20, seed => Design(scattered(u64(seed), 16, 6, 8)))
   var colors: List<Text> = ["color0"]
   for patches in designs {
-    colors.append(planner.reorder(patches).plan.new_runs.map(run => run.color))
+    colors.append(planner.reorder(patches).plan.new_steps.map(step => step.color))
   }
 
   queue = Queue { designs, needle: "color0", wait: 20 }
@@ -104,14 +104,14 @@ test "a queue that saves no thread change has no longer jumps than the old order
 
     // The first schedule's order has no changes left to save.
     sewn = planned(queue).schedule.turns.map(turn => {
-      Design(design.sewing_order(turn.plan.new_runs).map(index => turn.plan.patches[index]))
+      Design(design.sewing_order(turn.plan.new_steps).map(index => turn.plan.patches[index]))
     })
 
     again = planned(Queue { ..queue, designs: sewn }).schedule
     expect again.changes == again.queue.old_changes()
     for turn in again.turns {
-      expect lengths.total_length(turn.plan.patches, turn.plan.new_runs)
-        <= lengths.total_length(turn.plan.patches, turn.plan.old_runs)
+      expect lengths.total_length(turn.plan.patches, turn.plan.new_steps)
+        <= lengths.total_length(turn.plan.patches, turn.plan.old_steps)
     }
   }
 }
@@ -119,7 +119,7 @@ test "a queue that saves no thread change has no longer jumps than the old order
 // Each turn's design, and each step's color and patches, whatever their order within the step.
 fn contents(outcome: Outcome) -> List<(Size, List<(Text, List<Size>)>)> {
   outcome.schedule.turns.map(turn => {
-    (turn.listed, turn.plan.new_runs.map(run => (run.color, run.patches.sorted())))
+    (turn.listed, turn.plan.new_steps.map(step => (step.color, step.patches.sorted())))
   })
 }
 

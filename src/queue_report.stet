@@ -43,23 +43,24 @@ fn Totals.of(schedule: Schedule) -> Totals {
   claim result.before.changes == queue.changes_for(queue.old_order())
   claim result.after.changes == queue.changes_for(as_sewn(turns))
   claim result.before.jumps == turns.sum(turn => {
-    jumps_in(turn.plan.patches, turn.plan.old_runs.flat_map(run => run.patches))
+    jumps_in(turn.plan.patches, turn.plan.old_steps.flat_map(step => step.patches))
   })
 
   claim result.after.jumps == turns.sum(turn => {
-    jumps_in(turn.plan.patches, turn.plan.new_runs.flat_map(run => run.patches))
+    jumps_in(turn.plan.patches, turn.plan.new_steps.flat_map(step => step.patches))
   })
 
   claim result.before.length
-    == turns.sum(turn => jump_length(turn.plan.patches, turn.plan.old_runs))
-  claim result.after.length == turns.sum(turn => jump_length(turn.plan.patches, turn.plan.new_runs))
+    == turns.sum(turn => jump_length(turn.plan.patches, turn.plan.old_steps))
+  claim result.after.length
+    == turns.sum(turn => jump_length(turn.plan.patches, turn.plan.new_steps))
 
   var before = Figures { changes: schedule.queue.old_changes(), jumps: 0, length: 0 }
   var after = Figures { changes: schedule.changes, jumps: 0, length: 0 }
   for turn in schedule.turns {
     plan = turn.plan
-    before.add_jumps(Figures.of(plan.patches, plan.old_runs))
-    after.add_jumps(Figures.of(plan.patches, plan.new_runs))
+    before.add_jumps(Figures.of(plan.patches, plan.old_steps))
+    after.add_jumps(Figures.of(plan.patches, plan.new_steps))
   }
 
   Totals { before, after }

@@ -1,41 +1,41 @@
 // Shortens the jumps of a whole order. The search sews each patch as early as it can, which may be
-// far from the rest of its run, so this moves patches to other runs of their color.
-import ./design { Patch, Run, same_threadings }
+// far from the rest of its step, so this moves patches to other steps of their color.
+import ./design { Patch, Step, same_step_colors }
 import ./jumps
-import ./lengths { Span, jump_length, run_length, spans_of }
+import ./lengths { Span, jump_length, step_length, spans_of }
 
 // Most designs settle in under 10 rounds. In a few, each round only frees the next small move.
 const most_rounds = 16
 
-// A place in a run, which is just before the patch that's at `at`.
-type Place { run: Size, at: Size }
+// A place in a step, which is just before the patch that's at `at`.
+type Place { step: Size, at: Size }
 
 type Groups {
   patches: [Patch],
   beneath: [List<Size>],
   above: List<List<Size>>,
-  runs: List<Run>,
-  run_of: List<Size>,
+  steps: List<Step>,
+  step_of: List<Size>,
 }
 
-fn Groups.new(patches: [Patch], beneath: [List<Size>], take runs: List<Run>) -> Groups {
-  claim result.patches == patches and result.runs == old runs
+fn Groups.new(patches: [Patch], beneath: [List<Size>], take steps: List<Step>) -> Groups {
+  claim result.patches == patches and result.steps == old steps
 
-  var above = List.filled(patches.size, List<Size>()), run_of = List.filled(patches.size, Size(0))
+  var above = List.filled(patches.size, List<Size>()), step_of = List.filled(patches.size, Size(0))
   for upper, lower in beneath {
     for index in lower { above[index].push(upper) }
   }
 
-  for number, run in runs {
-    for index in run.patches { run_of[index] = number }
+  for number, step in steps {
+    for index in step.patches { step_of[index] = number }
   }
 
-  Groups { patches, beneath, above, runs, run_of }
+  Groups { patches, beneath, above, steps, step_of }
 }
 
 spec fn span_if_any(patches: [Patch], index: Size?) -> Span? { lengths.span_of(patches, try index) }
 
-// How much longer the jumps of a run get if a patch is put just before the one that's at `at`.
+// How much longer the jumps of a step get if a patch is put just before the one that's at `at`.
 spec fn cost_at(patches: [Patch], members: [Size], at: Int, index: Size) -> Int {
   lengths.detour(
     span_if_any(patches, members.get(at - 1)),
@@ -82,26 +82,26 @@ fn Groups.jump(self, from: Size?, to: Size?) -> Int {
 }
 
 spec fn Groups.costs_less(self, place: Place, index: Size, limit: Int) -> Bool {
-  place.run < @runs.size
-    and @run_of.get(index) != place.run
-    and cost_at(@patches, @runs[place.run].patches, place.at, index) < limit
+  place.step < @steps.size
+    and @step_of.get(index) != place.step
+    and cost_at(@patches, @steps[place.step].patches, place.at, index) < limit
 }
 
-// Finds the place in another run where a patch adds least to the jumps, if that's less than
+// Finds the place in another step where a patch adds least to the jumps, if that's less than
 // `limit`.
 fn Groups.better_place(self, index: Size, limit: Int) -> Place? {
   claim if result is some(place) { @costs_less(place, index, limit) }
 
-  first_run = @beneath[index].map(lower => @run_of[lower]).max() else 0
-  last_run = @above[index].map(upper => @run_of[upper]).min() else (@runs.size - 1)
+  first_step = @beneath[index].map(lower => @step_of[lower]).max() else 0
+  last_step = @above[index].map(upper => @step_of[upper]).min() else (@steps.size - 1)
 
   var best: Place? = none, shortest = limit
-  for run in first_run..=last_run {
+  for step in first_step..=last_step {
     invariant shortest <= limit and if best is some(place) { @costs_less(place, index, limit) }
 
-    if run == @run_of[index] or @runs[run].color != @patches[index].color { continue }
+    if step == @step_of[index] or @steps[step].color != @patches[index].color { continue }
 
-    members = @runs[run].patches
+    members = @steps[step].patches
     last_beneath = members.find_last_where(other => @beneath[index].has(other)) else -1
     first_above = members.find_where(other => @above[index].has(other)) else members.size
     for at in last_beneath + 1..=first_above {
@@ -109,7 +109,7 @@ fn Groups.better_place(self, index: Size, limit: Int) -> Place? {
 
       detour = @detour(members.get(at - 1), index, members.get(at))
       if detour < shortest {
-        best = Place { run, at }
+        best = Place { step, at }
         shortest = detour
       }
     }
@@ -118,51 +118,56 @@ fn Groups.better_place(self, index: Size, limit: Int) -> Place? {
   best
 }
 
-// Returns true if the patch was moved. One that's alone in its run stays there.
+// Returns true if the patch was moved. One that's alone in its step stays there.
 fn Groups.try_moving(edit self, index: Size) -> Bool {
-  claim @patches == old @patches and same_threadings(@runs, old @runs)
-  claim jump_length(@patches, @runs) <= jump_length(@patches, old @runs)
+  claim @patches == old @patches and same_step_colors(@steps, old @steps)
+  claim jump_length(@patches, @steps) <= jump_length(@patches, old @steps)
 
-  run = @run_of[index]
-  members = @runs[run].patches
+  step = @step_of[index]
+  members = @steps[step].patches
   if members.size == 1 { return false }
 
-  at = members.find(index) else panic("run_of says which run has each patch")
+  at = members.find(index) else panic("step_of says which step has each patch")
   detour = @detour(members.get(at - 1), index, members.get(at + 1))
   place = @better_place(index, detour) else return false
-  spec before = @runs
-  _ = @runs[run].patches.remove(at)
-  proof inserting_adds_its_cost(@patches, @runs[run].patches, before[run].patches, at, index)
-  @runs[place.run].patches.insert(place.at, index)
+  spec before = @steps
+  _ = @steps[step].patches.remove(at)
+  proof inserting_adds_its_cost(@patches, @steps[step].patches, before[step].patches, at, index)
+  @steps[place.step].patches.insert(place.at, index)
   proof inserting_adds_its_cost(
     @patches,
-    before[place.run].patches,
-    @runs[place.run].patches,
+    before[place.step].patches,
+    @steps[place.step].patches,
     place.at,
     index,
   )
-  @run_of[index] = place.run
+  @step_of[index] = place.step
   true
 }
 
-fn shorten_each(patches: [Patch], beneath: [List<Size>], runs: [Run]) -> List<Run> {
-  claim same_threadings(result, runs) and jump_length(patches, result) <= jump_length(patches, runs)
+fn shorten_each(patches: [Patch], beneath: [List<Size>], steps: [Step]) -> List<Step> {
+  claim same_step_colors(result, steps)
+    and jump_length(patches, result) <= jump_length(patches, steps)
 
-  var shortened = List<Run>()
-  for run in runs { shortened.push(jumps.shorten(patches, beneath, run)) }
+  var shortened = List<Step>()
+  for step in steps { shortened.push(jumps.shorten(patches, beneath, step)) }
 
   shortened
 }
 
-pub fn shorten_jumps(patches: [Patch], beneath: [List<Size>], take runs: List<Run>) -> List<Run> {
+pub fn shorten_jumps(
+  patches: [Patch],
+  beneath: [List<Size>],
+  take steps: List<Step>,
+) -> List<Step> {
   // It never costs a thread change, and never makes the jumps longer.
-  claim same_threadings(result, old runs)
-  claim jump_length(patches, result) <= jump_length(patches, old runs)
+  claim same_step_colors(result, old steps)
+  claim jump_length(patches, result) <= jump_length(patches, old steps)
   claim terminates
 
-  var groups = Groups.new(patches, beneath, runs)
+  var groups = Groups.new(patches, beneath, steps)
   for _ in 0..most_rounds {
-    groups.runs = shorten_each(patches, beneath, groups.runs)
+    groups.steps = shorten_each(patches, beneath, groups.steps)
 
     var has_moved = false
     for index in 0..patches.size {
@@ -172,5 +177,5 @@ pub fn shorten_jumps(patches: [Patch], beneath: [List<Size>], take runs: List<Ru
     if not has_moved { break }
   }
 
-  groups.runs
+  groups.steps
 }

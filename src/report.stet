@@ -1,6 +1,6 @@
 // Writes what the class reads. The claims say that it describes the plan.
 import unicode
-import ./design { Patch, Run }
+import ./design { Patch, Step }
 import ./drawing
 import ./figures { Figures }
 import ./lengths
@@ -14,43 +14,43 @@ spec fn patch_line(patches: [Patch], index: Size) -> [u8] {
 }
 
 // `needle` is what was threaded before the first step.
-spec fn heading(step: Int, needle: Text?, color: Text) -> [u8] {
-  if step == 1 and needle is none {
+spec fn heading(number: Int, needle: Text?, color: Text) -> [u8] {
+  if number == 1 and needle is none {
     "1. Thread the needle with {color}, and sew:\n".bytes
-  } else if step == 1 and needle == color {
+  } else if number == 1 and needle == color {
     "1. Keep {color} in the needle, and sew:\n".bytes
   } else {
-    "{step}. Change to {color}, and sew:\n".bytes
+    "{number}. Change to {color}, and sew:\n".bytes
   }
 }
 
-// A numbered step for each run, with a line for each of its patches, all in order.
-spec fn steps(patches: [Patch], runs: [Run], needle: Text?) -> [u8] {
-  run = runs.last() else return []
-  steps(patches, runs[..runs.size - 1], needle)
-    + heading(runs.size, needle, run.color)
-    + run.patches.flat_map(index => patch_line(patches, index))
+// A numbered heading for each step, with a line for each of its patches, all in order.
+spec fn listing(patches: [Patch], steps: [Step], needle: Text?) -> [u8] {
+  step = steps.last() else return []
+  listing(patches, steps[..steps.size - 1], needle)
+    + heading(steps.size, needle, step.color)
+    + step.patches.flat_map(index => patch_line(patches, index))
 }
 
-fn threading(needle: Str?, color: Str) -> Text {
+fn needle_action(needle: Str?, color: Str) -> Text {
   threaded = needle else return "Thread the needle with {color}"
   if threaded == color { "Keep {color} in the needle" } else { "Change to {color}" }
 }
 
 pub fn instructions(plan: Plan) -> Text {
-  claim result == steps(plan.patches, plan.new_runs, plan.needle)
+  claim result == listing(plan.patches, plan.new_steps, plan.needle)
 
   var text = ""
-  for step, run in plan.new_runs {
-    invariant text == steps(plan.patches, plan.new_runs[..step], plan.needle)
+  for done, step in plan.new_steps {
+    invariant text == listing(plan.patches, plan.new_steps[..done], plan.needle)
 
-    needle = if step == 0 { plan.needle } else { some(plan.new_runs[step - 1].color) }
-    text.add("{step + 1}. {threading(needle, run.color)}, and sew:\n")
-    for at, index in run.patches {
+    needle = if done == 0 { plan.needle } else { some(plan.new_steps[done - 1].color) }
+    text.add("{done + 1}. {needle_action(needle, step.color)}, and sew:\n")
+    for at, index in step.patches {
       invariant text
-        == steps(plan.patches, plan.new_runs[..step], plan.needle)
-          + heading(step + 1, plan.needle, run.color)
-          + run.patches[..at].flat_map(each => patch_line(plan.patches, each))
+        == listing(plan.patches, plan.new_steps[..done], plan.needle)
+          + heading(done + 1, plan.needle, step.color)
+          + step.patches[..at].flat_map(each => patch_line(plan.patches, each))
 
       patch = plan.patches[index]
       start = patch.cells[0]
@@ -133,16 +133,16 @@ pub fn write(outcome: Outcome) -> Text {
       + drawing.draw(picture.finish(outcome.plan))
       + "\n"
       + summary(
-        Figures.of(outcome.plan.patches, outcome.plan.old_runs, outcome.plan.needle),
-        Figures.of(outcome.plan.patches, outcome.plan.new_runs, outcome.plan.needle),
+        Figures.of(outcome.plan.patches, outcome.plan.old_steps, outcome.plan.needle),
+        Figures.of(outcome.plan.patches, outcome.plan.new_steps, outcome.plan.needle),
         outcome.is_fewest,
         matching_cells(picture.finish(outcome.plan)),
       )
 
   plan = outcome.plan
   finished = picture.finish(plan)
-  before = Figures.of(plan.patches, plan.old_runs, plan.needle)
-  after = Figures.of(plan.patches, plan.new_runs, plan.needle)
+  before = Figures.of(plan.patches, plan.old_steps, plan.needle)
+  after = Figures.of(plan.patches, plan.new_steps, plan.needle)
   ending = summary(before, after, outcome.is_fewest, matching_cells(finished))
   [instructions(plan), drawing.draw(finished), ending].join("\n")
 }

@@ -1,6 +1,6 @@
 // The rules that an order has to follow. Each is stated in the spec's words, beside a fast check
 // that accepts exactly the orders that follow it.
-import ./design { Cell, Patch, Run }
+import ./design { Cell, Patch, Step }
 
 pub spec fn names_only_patches(patches: [Patch], order: [Size]) -> Bool {
   every index in order { index < patches.size }
@@ -39,17 +39,17 @@ pub fn check_each_once(patches: [Patch], order: [Size]) -> Bool {
   times_sewn.all(times => times == 1)
 }
 
-pub spec fn uses_own_colors(patches: [Patch], runs: [Run]) -> Bool {
-  every run in runs {
-    every index in run.patches { index < patches.size and patches[index].color == run.color }
+pub spec fn uses_own_colors(patches: [Patch], steps: [Step]) -> Bool {
+  every step in steps {
+    every index in step.patches { index < patches.size and patches[index].color == step.color }
   }
 }
 
-pub fn check_own_colors(patches: [Patch], runs: [Run]) -> Bool {
-  claim result == uses_own_colors(patches, runs)
+pub fn check_own_colors(patches: [Patch], steps: [Step]) -> Bool {
+  claim result == uses_own_colors(patches, steps)
 
-  runs.all(run => {
-    run.patches.all(index => index < patches.size and patches[index].color == run.color)
+  steps.all(step => {
+    step.patches.all(index => index < patches.size and patches[index].color == step.color)
   })
 }
 
@@ -100,36 +100,36 @@ fn mark(edit top: Map<Cell, Size>, cells: [Cell], index: Size) {
   for cell in cells { top[cell] = index }
 }
 
-// Each threading has something to sew, and is of another color than the one before it.
-pub spec fn wastes_no_threading(runs: [Run]) -> Bool {
-  (every run in runs { run.patches.size > 0 })
-    and (every at in 1..runs.size { runs[at - 1].color != runs[at].color })
+// Each step has something to sew, and is of another color than the one before it.
+pub spec fn wastes_no_step(steps: [Step]) -> Bool {
+  (every step in steps { step.patches.size > 0 })
+    and (every at in 1..steps.size { steps[at - 1].color != steps[at].color })
 }
 
-pub fn check_threadings(runs: [Run]) -> Bool {
-  claim result == wastes_no_threading(runs)
+pub fn check_no_wasted_step(steps: [Step]) -> Bool {
+  claim result == wastes_no_step(steps)
 
-  for at in 1..runs.size {
-    if runs[at - 1].color == runs[at].color { return false }
+  for at in 1..steps.size {
+    if steps[at - 1].color == steps[at].color { return false }
   }
 
-  runs.all(run => run.patches.size > 0)
+  steps.all(step => step.patches.size > 0)
 }
 
-// The old order: the design's own, with a new run only where the color changes.
-pub spec fn is_old_order(patches: [Patch], runs: [Run]) -> Bool {
-  uses_own_colors(patches, runs)
-    and runs.flat_map(run => run.patches) == range_list(0, patches.size)
-    and wastes_no_threading(runs)
+// The old order: the design's own, with a new step only where the color changes.
+pub spec fn is_old_order(patches: [Patch], steps: [Step]) -> Bool {
+  uses_own_colors(patches, steps)
+    and steps.flat_map(step => step.patches) == range_list(0, patches.size)
+    and wastes_no_step(steps)
 }
 
-pub fn check_old_order(patches: [Patch], runs: [Run]) -> Bool {
-  claim result == is_old_order(patches, runs)
+pub fn check_old_order(patches: [Patch], steps: [Step]) -> Bool {
+  claim result == is_old_order(patches, steps)
 
-  order = design.sewing_order(runs)
+  order = design.sewing_order(steps)
   for at, index in order {
     if index != at { return false }
   }
 
-  order.size == patches.size and check_own_colors(patches, runs) and check_threadings(runs)
+  order.size == patches.size and check_own_colors(patches, steps) and check_no_wasted_step(steps)
 }

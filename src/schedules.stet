@@ -1,6 +1,6 @@
 // A queue with a plan for each turn. As with a Plan, the claims say that none can skip the checks.
 import parallel
-import ./design { Run, thread_changes }
+import ./design { Step, thread_changes }
 import ./figures
 import ./plan { BrokenRule, Plan }
 import ./queues { Queue, Sewing }
@@ -10,7 +10,7 @@ pub data Turn { listed: Size, plan: Plan }
 
 pub spec fn as_sewn(turns: [Turn]) -> [Sewing] {
   turns.map(turn => {
-    Sewing { listed: turn.listed, order: turn.plan.new_runs.flat_map(run => run.patches) }
+    Sewing { listed: turn.listed, order: turn.plan.new_steps.flat_map(step => step.patches) }
   })
 }
 
@@ -27,7 +27,7 @@ pub spec fn follow_on(queue: Queue, turns: [Turn]) -> Bool {
 pub spec fn pass_on_the_needle(needle: Text?, turns: [Turn]) -> Bool {
   every place, turn in turns {
     turn.plan.needle
-      == if place == 0 { needle } else { turns[place - 1].plan.new_runs.last()?.color }
+      == if place == 0 { needle } else { turns[place - 1].plan.new_steps.last()?.color }
   }
 }
 
@@ -39,29 +39,29 @@ pub type Schedule {
   claim @queue.allows(as_sewn(@turns)) and follow_on(@queue, @turns)
   claim pass_on_the_needle(@queue.needle, @turns)
   claim @changes == @queue.changes_for(as_sewn(@turns))
-  claim @changes == @turns.sum(turn => thread_changes(turn.plan.new_runs, turn.plan.needle))
+  claim @changes == @turns.sum(turn => thread_changes(turn.plan.new_steps, turn.plan.needle))
   claim @changes <= @queue.changes_for(@queue.old_order())
 
 // A turn that hasn't been checked.
-pub data Proposal { listed: Size, old_runs: List<Run>, new_runs: List<Run> }
+pub data Proposal { listed: Size, old_steps: List<Step>, new_steps: List<Step> }
 
 pub spec fn are_as_proposed(turns: [Turn], proposals: [Proposal]) -> Bool {
   turns.size == proposals.size and every at in 0..turns.size {
     turns[at].listed == proposals[at].listed
-      and turns[at].plan.old_runs == proposals[at].old_runs
-      and turns[at].plan.new_runs == proposals[at].new_runs
+      and turns[at].plan.old_steps == proposals[at].old_steps
+      and turns[at].plan.new_steps == proposals[at].new_steps
   }
 }
 
 fn count_changes(queue: Queue, turns: [Turn]) -> Int {
   proved require follow_on(queue, turns)
   claim result == queue.changes_for(as_sewn(turns))
-  claim result == turns.sum(turn => thread_changes(turn.plan.new_runs, turn.plan.needle))
+  claim result == turns.sum(turn => thread_changes(turn.plan.new_steps, turn.plan.needle))
 
   var changes = 0
   for turn in turns {
-    proof figures.each_run_is_a_change(turn.plan.patches, turn.plan.new_runs)
-    changes += thread_changes(turn.plan.new_runs, turn.plan.needle)
+    proof figures.each_step_is_a_change(turn.plan.patches, turn.plan.new_steps)
+    changes += thread_changes(turn.plan.new_steps, turn.plan.needle)
   }
 
   changes
@@ -71,8 +71,8 @@ fn count_changes(queue: Queue, turns: [Turn]) -> Int {
 type Verdict = passed(Turn) | broke(BrokenRule)
 
 fn check_turn(queue: Queue, proposal: Proposal, needle: Text?) -> Verdict {
-  Proposal { listed, old_runs, new_runs } = proposal
-  plan = Plan.checked(queue.designs[listed], old_runs, new_runs, needle) catch rule {
+  Proposal { listed, old_steps, new_steps } = proposal
+  plan = Plan.checked(queue.designs[listed], old_steps, new_steps, needle) catch rule {
     return :broke(rule)
   }
 
@@ -86,7 +86,7 @@ pub fn Schedule.checked(queue: Queue, proposals: [Proposal]) -> Schedule {
   if not queue.check_fair(proposals.map(each => each.listed)) { fail BrokenRule.fair_turns }
 
   verdicts = parallel.filled_by(proposals.size, place => {
-    needle = if place == 0 { queue.needle } else { proposals[place - 1].new_runs.last()?.color }
+    needle = if place == 0 { queue.needle } else { proposals[place - 1].new_steps.last()?.color }
     check_turn(queue, proposals[place], needle)
   })
 
@@ -102,9 +102,9 @@ pub fn Schedule.checked(queue: Queue, proposals: [Proposal]) -> Schedule {
   }
 
   prove every place, turn in turns {
-    queue.needle_after(as_sewn(turns), place + 1) == turn.plan.new_runs.last()?.color
+    queue.needle_after(as_sewn(turns), place + 1) == turn.plan.new_steps.last()?.color
   } by {
-    figures.each_run_is_a_change(turn.plan.patches, turn.plan.new_runs)
+    figures.each_step_is_a_change(turn.plan.patches, turn.plan.new_steps)
   }
 
   changes = count_changes(queue, turns)

@@ -3,8 +3,8 @@ import ./sketches { own_order, queue_of }
 // Sews these designs in turn, each in its own order.
 fn check_turns(queue: Queue, turns: [Size]) -> Schedule {
   Schedule.checked(queue, turns.map(listed => {
-    runs = own_order(queue.designs[listed % queue.designs.size])
-    Proposal { listed, old_runs: runs, new_runs: runs }
+    steps = own_order(queue.designs[listed % queue.designs.size])
+    Proposal { listed, old_steps: steps, new_steps: steps }
   }))
 }
 

@@ -2,12 +2,12 @@
 //
 // Once a color is threaded, it never hurts to sew everything in that color that's free, including
 // what becomes free along the way. So the only choice is which color to thread next. The search
-// tries them all, one threading at a time. That can take exponential time, so when there are too
+// tries them all, one step at a time. That can take exponential time, so when there are too
 // many partial orders it keeps the most promising ones, and no longer promises the fewest.
 part search_bound, search_choices, search_orders
 
 import bitset { BitSet }
-import ./design { Patch, Run }
+import ./design { Patch, Step }
 import ./figures { changes_in, no_order_needs_fewer }
 import ./overlaps
 import ./rules { keeps_overlaps, sews_each_once }
@@ -264,15 +264,15 @@ fn Puzzle.search(self, width: Size, to_beat: Size) -> Pass {
 }
 
 // Threads these colors in turn, skipping any that has nothing to sew.
-fn Puzzle.follow(self, patches: [Patch], threaded: [Size]) -> List<Run> {
+fn Puzzle.follow(self, patches: [Patch], threaded: [Size]) -> List<Step> {
   claim result.size <= threaded.size
 
-  var runs = List<Run>(), sewn = BitSet.new()
+  var runs = List<Step>(), sewn = BitSet.new()
   for color in threaded {
     var members = List<Size>()
     @sew(color, edit sewn, index => members.push(index))
     if members.first() is some(first) {
-      runs.push(Run { color: patches[first].color, patches: members })
+      runs.push(Step { color: patches[first].color, patches: members })
     }
   }
 
@@ -286,7 +286,7 @@ pub fn least_effort(patches: [Patch], beneath: [List<Size>], runs: Size) -> Int 
 }
 
 // `is_fewest` means that the search ruled out every order with fewer runs.
-pub data Found { runs: List<Run>, is_fewest: Bool }
+pub data Found { steps: List<Step>, is_fewest: Bool }
 
 // `beneath` lists, for each patch, the earlier patches that have to be sewn before it.
 pub fn fewest_changes(
@@ -295,7 +295,7 @@ pub fn fewest_changes(
   effort: Size = default_effort,
 ) -> Found {
   proved require overlaps.are_real(patches, beneath)
-  claim if result.is_fewest { no_order_needs_fewer(patches, result.runs.size - 1) }
+  claim if result.is_fewest { no_order_needs_fewer(patches, result.steps.size - 1) }
   claim terminates
 
   puzzle = Puzzle.new(patches, beneath)
@@ -315,7 +315,7 @@ pub fn fewest_changes(
 
     width *= 4
     if pass.is_complete or width * runs.size * effort_per_progress > effort {
-      return Found { runs, is_fewest: pass.is_complete }
+      return Found { steps: runs, is_fewest: pass.is_complete }
     }
   }
 }

@@ -6,11 +6,11 @@ import ./sketches { Sketch, all_overlaps, own_order, scattered, sketched, stacks
 // Fails if the order that's found breaks any rule.
 fn checked_search(patches: [Patch], effort: Size = default_effort) -> Found {
   found = fewest_changes(patches, all_overlaps(patches), effort)
-  _ = Plan.checked(patches, own_order(patches), found.runs)
+  _ = Plan.checked(patches, own_order(patches), found.steps)
   found
 }
 
-// The fewest runs of any order, found by trying each patch next, with none of the search's
+// The fewest steps of any order, found by trying each patch next, with none of the search's
 // shortcuts. `fewest[set][last]` is for sewing the patches whose bits are in `set`, ending at
 // `last`.
 fn fewest_by_model(patches: [Patch]) -> Int {
@@ -23,9 +23,9 @@ fn fewest_by_model(patches: [Patch]) -> Int {
         continue
       }
 
-      ways = fewest[set].map((last, runs) => runs + Int(patches[last].color != patch.color))
-      if (if set == 0 { some(1) } else { ways.min() }) is some(runs) {
-        fewest[set | (1 << next)][next] = runs
+      ways = fewest[set].map((last, steps) => steps + Int(patches[last].color != patch.color))
+      if (if set == 0 { some(1) } else { ways.min() }) is some(steps) {
+        fewest[set | (1 << next)][next] = steps
       }
     }
   }
@@ -33,22 +33,22 @@ fn fewest_by_model(patches: [Patch]) -> Int {
   fewest[fewest.size - 1].values().min() else panic("the design's own order is always allowed")
 }
 
-fn threadings(words: [Str]) -> Text {
-  checked_search(stacks(words)).runs.map(run => run.color).join("")
+fn step_colors(words: [Str]) -> Text {
+  checked_search(stacks(words)).steps.map(step => step.color).join("")
 }
 
-test "patches that don't overlap need one run for each color" {
-  expect threadings(["r", "b", "r", "g", "b", "r"]) == "rbg"
+test "patches that don't overlap need one step for each color" {
+  expect step_colors(["r", "b", "r", "g", "b", "r"]) == "rbg"
 }
 
-test "a single stack can't be improved" { expect threadings(["rbrrb"]) == "rbrb" }
+test "a single stack can't be improved" { expect step_colors(["rbrrb"]) == "rbrb" }
 
-test "a color waits until more of it is free" { expect threadings(["rg", "brg"]) == "brg" }
+test "a color waits until more of it is free" { expect step_colors(["rg", "brg"]) == "brg" }
 
 test "a small design gets the fewest changes there are" (sketches: List<Sketch>) {
   patches = sketched(sketches.first_items(10))
   found = checked_search(patches)
-  expect found.is_fewest and found.runs.size == fewest_by_model(patches)
+  expect found.is_fewest and found.steps.size == fewest_by_model(patches)
 }
 
 test "a search with no effort to spare says `fewest` only when it's true" {
@@ -57,8 +57,8 @@ test "a search with no effort to spare says `fewest` only when it's true" {
     patches = scattered(u64(seed), 12, 3 + seed % 2, 5)
     fewest = fewest_by_model(patches)
     hurried = checked_search(patches, effort: 0)
-    expect checked_search(patches).runs.size == fewest
-    if hurried.runs.size > fewest {
+    expect checked_search(patches).steps.size == fewest
+    if hurried.steps.size > fewest {
       expect not hurried.is_fewest
       misses += 1
     }
@@ -67,8 +67,8 @@ test "a search with no effort to spare says `fewest` only when it's true" {
   expect misses > 0
 }
 
-// The fewest runs for three stacks, none of which has a color twice in a row. `fewest[a][b][c]` is
-// for sewing that many patches of each. The last run takes each top patch that has its color.
+// The fewest steps for three stacks, none of which has a color twice in a row. `fewest[a][b][c]` is
+// for sewing that many patches of each. The last step takes each top patch that has its color.
 fn fewest_for_stacks(first: Str, second: Str, third: Str) -> Int {
   var fewest =
     List.filled(first.size + 1, List.filled(second.size + 1, List.filled(third.size + 1, 0)))
@@ -118,12 +118,12 @@ test "a design with hundreds of patches gets the fewest changes there are, and i
     // Listing every pair in a stack, as `checked_search` does, would use up the search's effort.
     beneath = OldModule.find_overlaps(old_module.pieces_of(patches))
     found = fewest_changes(patches, beneath)
-    _ = Plan.checked(patches, own_order(patches), found.runs)
-    expect found.is_fewest and found.runs.size == fewest
+    _ = Plan.checked(patches, own_order(patches), found.steps)
+    expect found.is_fewest and found.steps.size == fewest
 
     // These designs are hard enough that the first pass doesn't settle them.
     hurried = fewest_changes(patches, beneath, effort: 0)
-    expect hurried.runs.size > fewest and not hurried.is_fewest
+    expect hurried.steps.size > fewest and not hurried.is_fewest
   }
 }
 
@@ -134,7 +134,7 @@ test "the rules hold for any design, at any effort" (sketches: List<Sketch>, eff
 test "a design that's too tangled to search in full still improves" {
   patches = scattered(1, 400, 8, 24)
   found = checked_search(patches, effort: 2_000_000)
-  expect not found.is_fewest and found.runs.size * 4 < own_order(patches).size
+  expect not found.is_fewest and found.steps.size * 4 < own_order(patches).size
 }
 
 test "the most promising order is the one that starts on the tallest stack" {

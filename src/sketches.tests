@@ -1,6 +1,6 @@
 // Small designs for tests. They have few colors and little room, so patches often overlap.
 import random
-import ./design { Cell, Design, Patch, Run }
+import ./design { Cell, Design, Patch, Step }
 import ./queues { Queue }
 
 pub type Thread = red | green | blue | gold
@@ -40,14 +40,14 @@ pub fn scattered(seed: u64, count: Size, colors: Int, room: Int) -> List<Patch> 
 }
 
 // The design's own order, as the old module is meant to give it.
-pub fn own_order(patches: [Patch]) -> List<Run> {
-  var runs = List<Run>()
+pub fn own_order(patches: [Patch]) -> List<Step> {
+  var steps = List<Step>()
   for index, patch in patches {
-    if runs.last()?.color != patch.color { runs.push(Run { color: patch.color, patches: [] }) }
-    runs[runs.size - 1].patches.push(index)
+    if steps.last()?.color != patch.color { steps.push(Step { color: patch.color, patches: [] }) }
+    steps[steps.size - 1].patches.push(index)
   }
 
-  runs
+  steps
 }
 
 // Each word is a stack of patches on one cell, from the bottom up, with a letter for each color.

@@ -2,7 +2,7 @@
 // had to leave orders out may have had them trade places for nothing.
 part trades_ends
 
-import ./design { Run, is_change, thread_changes }
+import ./design { Step, is_change, thread_changes }
 import ./figures { first_color, last_color }
 import ./queues { Queue, Sewing, swapped }
 import ./schedules { Schedule, as_sewn }
@@ -12,8 +12,8 @@ import ./ways { Way }
 // All that a turn's neighbors can tell of it: the threads that it begins and ends with.
 pub data Ends { listed: Size, first: Text?, last: Text? }
 
-pub fn Ends.of(listed: Size, runs: [Run]) -> Ends {
-  Ends { listed, first: runs.first()?.color, last: runs.last()?.color }
+pub fn Ends.of(listed: Size, steps: [Step]) -> Ends {
+  Ends { listed, first: steps.first()?.color, last: steps.last()?.color }
 }
 
 pub fn ends_of(ways: [List<Way>], pick: Pick) -> Ends {

@@ -21,12 +21,12 @@ test "turns go back to their listed order, apart from a trade that saves a chang
 
 test "a turn that's put back takes its own order, if that now needs fewer changes" {
   all = ways_of(queue_of(["a b", "ac"], needle: "a"))
-  expect all[0][1].map(run => run.color) == ["b", "a"]
+  expect all[0][1].map(step => step.color) == ["b", "a"]
   expect undo_needless(all, "a", picks_of([(1, 0), (0, 1)])) == picks_of([(0, 0), (1, 0)])
 }
 
 fn changes_by_model(needle: Text?, all: [List<Way>], picks: [Pick]) -> Int {
-  colors = picks.flat_map(pick => all[pick.listed][pick.way].map(run => run.color))
+  colors = picks.flat_map(pick => all[pick.listed][pick.way].map(step => step.color))
   count_changes(if needle is some(color) { [color] + colors } else { colors })
 }
 

@@ -43,7 +43,7 @@ proof fn swap_is_local(queue: Queue, turns: [Sewing], place: Int, count: Int) {
 pub proof fn settled_turns_trade_only_to_save(schedule: Schedule, ends: [Ends]) {
   require are_settled(schedule.queue.needle, ends), ends.size == schedule.turns.size
   require every place, turn in schedule.turns {
-    ends[place] == Ends.of(turn.listed, turn.plan.new_runs)
+    ends[place] == Ends.of(turn.listed, turn.plan.new_steps)
   }
 
   claim schedule.queue.trades_only_to_save(as_sewn(schedule.turns))
@@ -52,7 +52,7 @@ pub proof fn settled_turns_trade_only_to_save(schedule: Schedule, ends: [Ends]) 
   turns = as_sewn(schedule.turns)
   prove every place in 0..turns.size { ends[place] == ends_in(queue, turns[place]) } by {
     plan = schedule.turns[place].plan
-    figures.each_run_is_a_change(plan.patches, plan.new_runs)
+    figures.each_step_is_a_change(plan.patches, plan.new_steps)
   }
 
   prove every place in 1..turns.size {

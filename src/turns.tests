@@ -1,9 +1,9 @@
-import ./design { Run }
+import ./design { Step }
 import ./sketches { Thread, count_changes, orders_where }
 
-fn way_of(colors: [Text]) -> Way { colors.map(color => Run { color, patches: [] }) }
+fn way_of(colors: [Text]) -> Way { colors.map(color => Step { color, patches: [] }) }
 
-// Each design is written as its ways, with a letter for each run.
+// Each design is written as its ways, with a letter for each step.
 fn written(designs: [Str]) -> List<List<Way>> {
   designs.map(each => each.words().map(word => way_of(word.chars.map(color => "{color}"))))
 }
@@ -43,13 +43,13 @@ fn generated(designs: [Choices]) -> List<List<Way>> {
 fn changes_by_model(ways: [List<Way>], picks: [Pick]) -> Int {
   var colors: List<Text> = ["red"]
   for pick in picks {
-    colors.append(ways[pick.listed][pick.way].map(run => run.color))
+    colors.append(ways[pick.listed][pick.way].map(step => step.color))
   }
 
-  // A generated way may have a color twice in a row, which still counts as two runs.
+  // A generated way may have a color twice in a row, which still counts as two steps.
   count_changes(colors) + picks.sum(pick => {
     way = ways[pick.listed][pick.way]
-    way.size - 1 - count_changes(way.map(run => run.color))
+    way.size - 1 - count_changes(way.map(step => step.color))
   })
 }
 

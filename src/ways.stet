@@ -2,7 +2,7 @@
 // the color that it begins with and the one that it ends with, so there's a search for each pair.
 part ways_enough
 
-import ./design { Design, Patch, Run }
+import ./design { Design, Patch, Step }
 import ./figures { changes_in }
 import ./framed { changes_between }
 import ./overlaps
@@ -21,7 +21,7 @@ const small_design = 10
 // may have many pairs of colors, but the search for each pair never has a choice to make.
 const small_flat_design = 40
 
-pub type Way = List<Run> where it.size > 0
+pub type Way = List<Step> where it.size > 0
 
 // `is_complete` means that no other order of the design could save the queue a change.
 pub data Ways { all: List<Way>, is_complete: Bool }
@@ -170,11 +170,11 @@ pub fn find(
   var tried = copy wanted, effort_each = search.default_effort
   if not is_searched_in_full(survey.beneath, queue.designs.size) {
     share = effort / min(queue.designs.size, most_shares)
-    tried.limit_to(share / search.least_effort(patches, survey.beneath, survey.alone.runs.size))
+    tried.limit_to(share / search.least_effort(patches, survey.beneath, survey.alone.steps.size))
     effort_each = share / tried.pairs()
   }
 
-  var ways = Ways { all: [survey.old_runs], is_complete: tried == wanted }
+  var ways = Ways { all: [survey.old_steps], is_complete: tried == wanted }
   for row, before in tried.before {
     invariant if ways.is_complete { tried == wanted }
 
@@ -195,7 +195,7 @@ pub fn find(
         framed.fewest_between(patches, survey.beneath, before, after, effort_each)
       }
 
-      ways.add(found.runs)
+      ways.add(found.steps)
       if not found.is_fewest { ways.is_complete = false }
     }
   }

@@ -3,7 +3,7 @@ import ./sketches { queue_of }
 fn for_first(queue: Queue, effort: Size = search.default_effort) -> (Text, Bool) {
   patches = queue.designs.first() else panic("the test has a design")
   ways = find(queue, 0, Survey.of(patches), effort)
-  (ways.all.map(way => way.map(run => run.color).join("")).join(" "), ways.is_complete)
+  (ways.all.map(way => way.map(step => step.color).join("")).join(" "), ways.is_complete)
 }
 
 test "the design's own order comes first, and then what it gets alone" {
