@@ -26,23 +26,23 @@ type Puzzle {
   color_of: List<Size>,
   patches_by_color: List<List<Size>>,
 
-  // For each patch, a lower bound on the runs of its color that it and the patches above it take.
-  runs_from: List<Int>,
+  // For each patch, a lower bound on the steps of its color that it and the patches above it take.
+  steps_from: List<Int>,
 
   // For each patch, how much is gained by getting it sewn.
   urgency: List<Int>,
 }
-  claim @beneath.size == @color_of.size and @runs_from.size == @color_of.size
+  claim @beneath.size == @color_of.size and @steps_from.size == @color_of.size
   claim is_layered(@beneath) and is_grouped(@color_of, @patches_by_color)
-  claim has_stacks(@color_of, @beneath, @runs_from)
+  claim has_stacks(@color_of, @beneath, @steps_from)
 
 // A partial order.
 type Progress {
   threaded: List<Size>,
   sewn: BitSet,
 
-  // A lower bound on the runs that are still to come. It's 0 only when everything is sewn.
-  runs_needed: Int,
+  // A lower bound on the steps that are still to come. It's 0 only when everything is sewn.
+  steps_needed: Int,
 
   // The total urgency of what's sewn.
   score: Int,
@@ -71,21 +71,21 @@ fn Puzzle.new(patches: [Patch], beneath: [List<Size>]) -> Puzzle {
   claim result.is_for(patches)
 
   (color_of, patches_by_color) = number_colors(patches)
-  var runs_from = List.filled(patches.size, 1)
+  var steps_from = List.filled(patches.size, 1)
   for color, members in patches_by_color {
-    invariant has_stacks(color_of, beneath, runs_from)
+    invariant has_stacks(color_of, beneath, steps_from)
 
     if members.size == 1 { continue }
-    counts = runs_in_stacks(color, color_of, beneath)
-    for index in members { runs_from[index] = counts[index] }
+    counts = steps_in_stacks(color, color_of, beneath)
+    for index in members { steps_from[index] = counts[index] }
   }
 
   // Tall stacks decide how long the order is. Squaring favors them, and saved changes in trials.
   urgency = stack_heights(color_of, beneath).map(height => height * height)
-  Puzzle { beneath, color_of, patches_by_color, runs_from, urgency }
+  Puzzle { beneath, color_of, patches_by_color, steps_from, urgency }
 }
 
-// For each patch, the most runs that any stack of patches that rises from it takes.
+// For each patch, the most steps that any stack of patches that rises from it takes.
 fn stack_heights(color_of: [Size], beneath: [List<Size>]) -> List<Int> {
   var heights = List.filled(color_of.size, 1)
   for upper in reverse 0..color_of.size {
@@ -98,16 +98,16 @@ fn stack_heights(color_of: [Size], beneath: [List<Size>]) -> List<Int> {
   heights
 }
 
-// For each patch, the most separate runs of `color` in any stack of patches that rises from it.
-fn runs_in_stacks(color: Size, color_of: [Size], beneath: [List<Size>]) -> List<Int> {
+// For each patch, the most separate steps of `color` in any stack of patches that rises from it.
+fn steps_in_stacks(color: Size, color_of: [Size], beneath: [List<Size>]) -> List<Int> {
   proved require beneath.size == color_of.size and is_layered(beneath)
   claim counts_stacks(color_of, beneath, color, result)
 
   var counts = color_of.map(each => Int(each == color))
   for upper in reverse 0..color_of.size {
     for lower in beneath[upper] {
-      ends_a_run = color_of[lower] == color and color_of[upper] != color
-      counts[lower] = max(counts[lower], counts[upper] + Int(ends_a_run))
+      ends_a_step = color_of[lower] == color and color_of[upper] != color
+      counts[lower] = max(counts[lower], counts[upper] + Int(ends_a_step))
     }
   }
 
@@ -136,12 +136,12 @@ fn Puzzle.sew(self, color: Size, edit sewn: BitSet, visit: fn(Size)) {
   }
 }
 
-fn Puzzle.runs_needed(self, color: Size, sewn: BitSet) -> Int {
-  claim result == most_runs(@runs_from, @patches_by_color[color], sewn)
+fn Puzzle.steps_needed(self, color: Size, sewn: BitSet) -> Int {
+  claim result == most_steps(@steps_from, @patches_by_color[color], sewn)
 
   var most = 0
   for index in @patches_by_color[color] {
-    if not sewn.has(index) { most = max(most, @runs_from[index]) }
+    if not sewn.has(index) { most = max(most, @steps_from[index]) }
   }
 
   most
@@ -150,13 +150,13 @@ fn Puzzle.runs_needed(self, color: Size, sewn: BitSet) -> Int {
 fn Puzzle.start(self) -> Progress {
   claim @is_sound(result) and result.threaded.size == 0
   claim every index: Int { not result.sewn.has(index) }
-  claim if @color_of.size > 0 { result.runs_needed > 0 }
+  claim if @color_of.size > 0 { result.steps_needed > 0 }
 
   sewn = BitSet.new()
-  var runs_needed = 0
-  for color in 0..@patches_by_color.size { runs_needed += @runs_needed(color, sewn) }
+  var steps_needed = 0
+  for color in 0..@patches_by_color.size { steps_needed += @steps_needed(color, sewn) }
 
-  Progress { threaded: [], sewn, runs_needed, score: 0 }
+  Progress { threaded: [], sewn, steps_needed, score: 0 }
 }
 
 // Returns what each color that's worth threading next would lead to.
@@ -165,7 +165,7 @@ fn Puzzle.choices(self, progress: Progress) -> List<Progress> {
   claim every choice in result { @may_lead_to(progress, choice) }
   claim @are_enough(progress.sewn, result)
   claim every rival: Rival {
-    if @allows(rival) and rival.is_matched_by(progress) and progress.runs_needed > 0 {
+    if @allows(rival) and rival.is_matched_by(progress) and progress.steps_needed > 0 {
       rival.is_followed_by(result)
     }
   } by {
@@ -181,15 +181,15 @@ fn Puzzle.choices(self, progress: Progress) -> List<Progress> {
 
     var sewn = copy progress.sewn, score = progress.score
     @sew(color, edit sewn, index => { score += @urgency[index] })
-    still_needed = @runs_needed(color, sewn)
-    runs_needed = progress.runs_needed - @runs_needed(color, progress.sewn) + still_needed
-    choice = Progress { threaded: progress.threaded + [color], sewn, runs_needed, score }
+    still_needed = @steps_needed(color, sewn)
+    steps_needed = progress.steps_needed - @steps_needed(color, progress.sewn) + still_needed
+    choice = Progress { threaded: progress.threaded + [color], sewn, steps_needed, score }
     proof other_colors_keep_their_bound(
       self, color, progress.sewn, choice.sewn, @patches_by_color.size,
     )
     prove if still_needed == 0 { @finishes_a_color(progress.sewn, choice.sewn) }
 
-    // This color has to be threaded at some point, and now it can be finished in one run.
+    // This color has to be threaded at some point, and now it can be finished in one step.
     if still_needed == 0 { return [choice] }
     choices.push(choice)
   }
@@ -213,7 +213,7 @@ fn Layer.add(edit self, take progress: Progress) {
 // `is_complete` means that nothing was left out for lack of room.
 type Pass { threaded: List<Size>?, is_complete: Bool }
 
-// Looks for fewer than `to_beat` runs, keeping `width` partial orders of each length.
+// Looks for fewer than `to_beat` steps, keeping `width` partial orders of each length.
 fn Puzzle.search(self, width: Size, to_beat: Size) -> Pass {
   claim if result.is_complete { @takes_at_least(result.threaded?.size else to_beat) }
 
@@ -235,12 +235,12 @@ fn Puzzle.search(self, width: Size, to_beat: Size) -> Pass {
         invariant @are_open(next.orders, length + 1)
         invariant @keeps_up(next.orders, choices[..tried], to_beat)
 
-        if choice.threaded.size + choice.runs_needed >= to_beat {
+        if choice.threaded.size + choice.steps_needed >= to_beat {
           proof is_hopeless(self, choice, to_beat)
           continue
         }
 
-        if choice.runs_needed == 0 {
+        if choice.steps_needed == 0 {
           proof if is_complete { none_is_shorter(self, kept, length, to_beat) }
           return Pass { threaded: choice.threaded, is_complete }
         }
@@ -267,25 +267,25 @@ fn Puzzle.search(self, width: Size, to_beat: Size) -> Pass {
 fn Puzzle.follow(self, patches: [Patch], threaded: [Size]) -> List<Step> {
   claim result.size <= threaded.size
 
-  var runs = List<Step>(), sewn = BitSet.new()
+  var steps = List<Step>(), sewn = BitSet.new()
   for color in threaded {
     var members = List<Size>()
     @sew(color, edit sewn, index => members.push(index))
     if members.first() is some(first) {
-      runs.push(Step { color: patches[first].color, patches: members })
+      steps.push(Step { color: patches[first].color, patches: members })
     }
   }
 
-  runs
+  steps
 }
 
-// The effort of a pass that keeps just one partial order of each length, up to `runs`.
-pub fn least_effort(patches: [Patch], beneath: [List<Size>], runs: Size) -> Int {
+// The effort of a pass that keeps just one partial order of each length, up to `steps`.
+pub fn least_effort(patches: [Patch], beneath: [List<Size>], steps: Size) -> Int {
   colors = Set.of(patches.map(patch => patch.color)).size
-  runs * (patches.size + beneath.sum(lower => lower.size) + effort_per_choice * colors)
+  steps * (patches.size + beneath.sum(lower => lower.size) + effort_per_choice * colors)
 }
 
-// `is_fewest` means that the search ruled out every order with fewer runs.
+// `is_fewest` means that the search ruled out every order with fewer steps.
 pub data Found { steps: List<Step>, is_fewest: Bool }
 
 // `beneath` lists, for each patch, the earlier patches that have to be sewn before it.
@@ -302,20 +302,20 @@ pub fn fewest_changes(
   effort_per_progress = least_effort(patches, beneath, 1)
 
   // Starting from the design's own order of colors means that the result is never worse than that.
-  var runs = puzzle.follow(patches, puzzle.color_of), width = 1
+  var steps = puzzle.follow(patches, puzzle.color_of), width = 1
   loop {
     decreases Int.max_value() - width
 
-    pass = puzzle.search(width, runs.size)
-    if pass.threaded is some(threaded) { runs = puzzle.follow(patches, threaded) }
+    pass = puzzle.search(width, steps.size)
+    if pass.threaded is some(threaded) { steps = puzzle.follow(patches, threaded) }
 
     proof if pass.is_complete and patches.size > 0 {
-      no_order_beats_the_rivals(puzzle, patches, runs.size)
+      no_order_beats_the_rivals(puzzle, patches, steps.size)
     }
 
     width *= 4
-    if pass.is_complete or width * runs.size * effort_per_progress > effort {
-      return Found { steps: runs, is_fewest: pass.is_complete }
+    if pass.is_complete or width * steps.size * effort_per_progress > effort {
+      return Found { steps, is_fewest: pass.is_complete }
     }
   }
 }

@@ -2,43 +2,43 @@
 // any order that follows the rules.
 part of search
 
-// An order, as the color of each of its runs and the run that has each patch.
-spec data Rival { colors: List<Size>, run_of: List<Int> }
+// An order, as the color of each of its steps and the step that has each patch.
+spec data Rival { colors: List<Size>, step_of: List<Int> }
 
 spec fn Puzzle.allows(self, rival: Rival) -> Bool {
   @color_of.size > 0
-    and rival.run_of.size == @color_of.size
+    and rival.step_of.size == @color_of.size
     and (every index in 0..@color_of.size {
-      rival.colors.get(rival.run_of[index]) == @color_of[index]
+      rival.colors.get(rival.step_of[index]) == @color_of[index]
     })
     and (every upper in 0..@color_of.size {
-      every lower in @beneath[upper] { rival.run_of[lower] <= rival.run_of[upper] }
+      every lower in @beneath[upper] { rival.step_of[lower] <= rival.step_of[upper] }
     })
 }
 
-spec fn Rival.is_unfinished(self, sewn: BitSet, run: Int) -> Bool {
-  any index in 0..@run_of.size {
-    @run_of[index] == run and index <= Int.max_value() and not sewn.has(index)
+spec fn Rival.is_unfinished(self, sewn: BitSet, step: Int) -> Bool {
+  any index in 0..@step_of.size {
+    @step_of[index] == step and index <= Int.max_value() and not sewn.has(index)
   }
 }
 
-// How many of the runs from `first` on still have something to sew.
-spec fn Rival.runs_left(self, sewn: BitSet, first: Int) -> Int {
+// How many of the steps from `first` on still have something to sew.
+spec fn Rival.steps_left(self, sewn: BitSet, first: Int) -> Int {
   decreases @colors.size - first
   claim 0 <= result <= max(@colors.size - first, 0)
 
   if first >= @colors.size { return 0 }
-  Int(@is_unfinished(sewn, first)) + @runs_left(sewn, first + 1)
+  Int(@is_unfinished(sewn, first)) + @steps_left(sewn, first + 1)
 }
 
-// The same, for the runs whose colors are in low..high.
-spec fn Rival.runs_left_in(self, sewn: BitSet, first: Int, low: Int, high: Int) -> Int {
+// The same, for the steps whose colors are in low..high.
+spec fn Rival.steps_left_in(self, sewn: BitSet, first: Int, low: Int, high: Int) -> Int {
   decreases @colors.size - first
-  claim 0 <= result <= @runs_left(sewn, first)
+  claim 0 <= result <= @steps_left(sewn, first)
 
   if first >= @colors.size { return 0 }
   counts = @is_unfinished(sewn, first) and @colors.get(first) is some(color) and low <= color < high
-  Int(counts) + @runs_left_in(sewn, first + 1, low, high)
+  Int(counts) + @steps_left_in(sewn, first + 1, low, high)
 }
 
 spec fn is_layered(beneath: [List<Size>]) -> Bool {
@@ -62,7 +62,7 @@ spec fn is_grouped(color_of: [Size], patches_by_color: [List<Size>]) -> Bool {
     }
 }
 
-// Some stack of patches that rises from `lower` has at least `count` separate runs of `color`.
+// Some stack of patches that rises from `lower` has at least `count` separate steps of `color`.
 spec fn has_stack(
   color_of: [Size],
   beneath: [List<Size>],
@@ -91,9 +91,10 @@ spec fn counts_stacks(color_of: [Size], beneath: [List<Size>], color: Size, coun
   }
 }
 
-spec fn has_stacks(color_of: [Size], beneath: [List<Size>], runs_from: [Int]) -> Bool {
-  runs_from.size == color_of.size and every index in 0..color_of.size {
-    runs_from[index] >= 1 and has_stack(color_of, beneath, color_of[index], index, runs_from[index])
+spec fn has_stacks(color_of: [Size], beneath: [List<Size>], steps_from: [Int]) -> Bool {
+  steps_from.size == color_of.size and every index in 0..color_of.size {
+    steps_from[index] >= 1
+      and has_stack(color_of, beneath, color_of[index], index, steps_from[index])
   }
 }
 
@@ -106,16 +107,16 @@ spec fn Puzzle.is_reachable(self, sewn: BitSet) -> Bool {
   }
 }
 
-// The most runs that any of these patches needs, if it isn't sewn.
-spec fn most_runs(runs_from: [Int], members: [Size], sewn: BitSet) -> Int {
+// The most steps that any of these patches needs, if it isn't sewn.
+spec fn most_steps(steps_from: [Int], members: [Size], sewn: BitSet) -> Int {
   claim result >= 0
-  claim every index in members { sewn.has(index) or (runs_from.get(index) else 0) <= result }
+  claim every index in members { sewn.has(index) or (steps_from.get(index) else 0) <= result }
   claim result == 0
-    or any index in members { not sewn.has(index) and runs_from.get(index) == result }
+    or any index in members { not sewn.has(index) and steps_from.get(index) == result }
 
   last = members.last() else return 0
-  most = most_runs(runs_from, members[..members.size - 1], sewn)
-  if sewn.has(last) { most } else { max(most, runs_from.get(last) else 0) }
+  most = most_steps(steps_from, members[..members.size - 1], sewn)
+  if sewn.has(last) { most } else { max(most, steps_from.get(last) else 0) }
 }
 
 // The lower bound for the first `colors` colors.
@@ -124,10 +125,11 @@ spec fn Puzzle.bound(self, sewn: BitSet, colors: Int) -> Int {
   claim result >= 0
 
   if colors <= 0 { return 0 }
-  @bound(sewn, colors - 1) + most_runs(@runs_from, @patches_by_color.get(colors - 1) else [], sewn)
+  @bound(sewn, colors - 1)
+    + most_steps(@steps_from, @patches_by_color.get(colors - 1) else [], sewn)
 }
 
-proof fn later_runs_are_fewer(
+proof fn later_steps_are_fewer(
   rival: Rival,
   sewn: BitSet,
   first: Int,
@@ -137,24 +139,25 @@ proof fn later_runs_are_fewer(
 ) {
   require first <= later
   decreases later - first
-  claim rival.runs_left_in(sewn, later, low, high) <= rival.runs_left_in(sewn, first, low, high)
+  claim rival.steps_left_in(sewn, later, low, high) <= rival.steps_left_in(sewn, first, low, high)
 
   if first < later {
-    later_runs_are_fewer(rival, sewn, first + 1, later, low, high)
+    later_steps_are_fewer(rival, sewn, first + 1, later, low, high)
   }
 }
 
 proof fn colors_add_up(rival: Rival, sewn: BitSet, first: Int, color: Int) {
   require color >= 0
   decreases rival.colors.size - first
-  claim rival.runs_left_in(sewn, first, 0, color + 1)
-    == rival.runs_left_in(sewn, first, 0, color) + rival.runs_left_in(sewn, first, color, color + 1)
+  claim rival.steps_left_in(sewn, first, 0, color + 1)
+    == rival.steps_left_in(sewn, first, 0, color)
+      + rival.steps_left_in(sewn, first, color, color + 1)
 
   if first < rival.colors.size { colors_add_up(rival, sewn, first + 1, color) }
 }
 
-// A stack's separate runs of one color are separate runs of the rival too.
-proof fn stack_takes_its_runs(
+// A stack's separate steps of one color are separate steps of the rival too.
+proof fn stack_takes_its_steps(
   puzzle: Puzzle,
   rival: Rival,
   sewn: BitSet,
@@ -166,9 +169,9 @@ proof fn stack_takes_its_runs(
   require 0 <= lower < puzzle.color_of.size, not sewn.has(lower)
   require has_stack(puzzle.color_of, puzzle.beneath, color, lower, count)
   decreases puzzle.color_of.size - lower
-  claim count <= rival.runs_left_in(sewn, rival.run_of[lower], color, color + 1)
+  claim count <= rival.steps_left_in(sewn, rival.step_of[lower], color, color + 1)
 
-  run = rival.run_of[lower]
+  step = rival.step_of[lower]
   colors = puzzle.color_of
   prove every upper in lower + 1..colors.size {
     if (any each in puzzle.beneath[upper] { each == lower })
@@ -179,12 +182,12 @@ proof fn stack_takes_its_runs(
           upper,
           count - Int(colors.get(lower) == color and colors.get(upper) != color),
         ) {
-      count <= rival.runs_left_in(sewn, run, color, color + 1)
+      count <= rival.steps_left_in(sewn, step, color, color + 1)
     }
   } by {
-    ends_a_run = Int(colors.get(lower) == color and colors.get(upper) != color)
-    stack_takes_its_runs(puzzle, rival, sewn, color, upper, count - ends_a_run)
-    later_runs_are_fewer(rival, sewn, run + ends_a_run, rival.run_of[upper], color, color + 1)
+    ends_a_step = Int(colors.get(lower) == color and colors.get(upper) != color)
+    stack_takes_its_steps(puzzle, rival, sewn, color, upper, count - ends_a_step)
+    later_steps_are_fewer(rival, sewn, step + ends_a_step, rival.step_of[upper], color, color + 1)
   }
 }
 
@@ -193,7 +196,7 @@ proof fn bound_is_fair(puzzle: Puzzle, rival: Rival, sewn: BitSet, colors: Int) 
     puzzle.is_reachable(sewn),
     0 <= colors <= puzzle.patches_by_color.size
   decreases colors
-  claim puzzle.bound(sewn, colors) <= rival.runs_left_in(sewn, 0, 0, colors)
+  claim puzzle.bound(sewn, colors) <= rival.steps_left_in(sewn, 0, 0, colors)
 
   if colors > 0 {
     color = colors - 1
@@ -201,10 +204,10 @@ proof fn bound_is_fair(puzzle: Puzzle, rival: Rival, sewn: BitSet, colors: Int) 
     colors_add_up(rival, sewn, 0, color)
     prove every index in puzzle.patches_by_color[color] {
       if not sewn.has(index) {
-        puzzle.runs_from[index] <= rival.runs_left_in(sewn, 0, color, colors)
+        puzzle.steps_from[index] <= rival.steps_left_in(sewn, 0, color, colors)
       }
     } by {
-      stack_takes_its_runs(puzzle, rival, sewn, color, index, puzzle.runs_from[index])
+      stack_takes_its_steps(puzzle, rival, sewn, color, index, puzzle.steps_from[index])
     }
   }
 }
@@ -212,12 +215,12 @@ proof fn bound_is_fair(puzzle: Puzzle, rival: Rival, sewn: BitSet, colors: Int) 
 // The search only ever holds partial orders like this.
 spec fn Puzzle.is_sound(self, progress: Progress) -> Bool {
   @is_reachable(progress.sewn)
-    and progress.runs_needed == @bound(progress.sewn, @patches_by_color.size)
+    and progress.steps_needed == @bound(progress.sewn, @patches_by_color.size)
 }
 
 proof fn needs_no_more_than_is_left(puzzle: Puzzle, rival: Rival, progress: Progress) {
   require puzzle.allows(rival), puzzle.is_sound(progress)
-  claim 0 <= progress.runs_needed <= rival.runs_left(progress.sewn, 0)
+  claim 0 <= progress.steps_needed <= rival.steps_left(progress.sewn, 0)
 
   bound_is_fair(puzzle, rival, progress.sewn, puzzle.patches_by_color.size)
 }

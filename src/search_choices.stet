@@ -1,5 +1,5 @@
 // Why the search misses nothing. Whatever a rival has left to sew, one of the search's choices
-// finishes another of its runs, so some partial order always keeps up with it.
+// finishes another of its steps, so some partial order always keeps up with it.
 part of search
 
 spec fn includes(larger: BitSet, smaller: BitSet) -> Bool {
@@ -47,9 +47,9 @@ spec fn Puzzle.has_tried(self, sewn: BitSet, choices: [Progress], colors: Int) -
   }
 }
 
-// The rival's runs that are left would finish this order, with no more runs in all than its own.
+// The rival's steps that are left would finish this order, with no more steps in all than its own.
 spec fn Rival.is_matched_by(self, progress: Progress) -> Bool {
-  progress.threaded.size + @runs_left(progress.sewn, 0) <= @colors.size
+  progress.threaded.size + @steps_left(progress.sewn, 0) <= @colors.size
 }
 
 spec fn Rival.is_followed_by(self, orders: [Progress]) -> Bool {
@@ -70,7 +70,7 @@ proof fn other_colors_keep_their_bound(
   spec members = puzzle.patches_by_color[color]
   claim puzzle.bound(after, colors) - puzzle.bound(before, colors)
     == if color < colors {
-      most_runs(puzzle.runs_from, members, after) - most_runs(puzzle.runs_from, members, before)
+      most_steps(puzzle.steps_from, members, after) - most_steps(puzzle.steps_from, members, before)
     } else {
       0
     }
@@ -80,51 +80,51 @@ proof fn other_colors_keep_their_bound(
   }
 }
 
-// Sewing more never leaves more runs, and leaves fewer if it finishes `run`.
-proof fn sewing_leaves_less(rival: Rival, before: BitSet, after: BitSet, first: Int, run: Int) {
+// Sewing more never leaves more steps, and leaves fewer if it finishes `step`.
+proof fn sewing_leaves_less(rival: Rival, before: BitSet, after: BitSet, first: Int, step: Int) {
   require includes(after, before)
   decreases rival.colors.size - first
 
-  spec is_finished = first <= run < rival.colors.size
-    and rival.is_unfinished(before, run)
-    and not rival.is_unfinished(after, run)
-  claim rival.runs_left(after, first) + Int(is_finished) <= rival.runs_left(before, first)
+  spec is_finished = first <= step < rival.colors.size
+    and rival.is_unfinished(before, step)
+    and not rival.is_unfinished(after, step)
+  claim rival.steps_left(after, first) + Int(is_finished) <= rival.steps_left(before, first)
 
-  if first < rival.colors.size { sewing_leaves_less(rival, before, after, first + 1, run) }
+  if first < rival.colors.size { sewing_leaves_less(rival, before, after, first + 1, step) }
 }
 
-// The rival's first run from `first` on that has something to sew.
-spec fn Rival.next_run(self, sewn: BitSet, first: Int) -> Int {
+// The rival's first step from `first` on that has something to sew.
+spec fn Rival.next_step(self, sewn: BitSet, first: Int) -> Int {
   decreases @colors.size - first
-  claim if @runs_left(sewn, first) > 0 {
+  claim if @steps_left(sewn, first) > 0 {
     first <= result < @colors.size and @is_unfinished(sewn, result)
   }
 
-  claim every run in first..result { not @is_unfinished(sewn, run) }
+  claim every step in first..result { not @is_unfinished(sewn, step) }
 
   if first >= @colors.size or @is_unfinished(sewn, first) {
     first
   } else {
-    @next_run(sewn, first + 1)
+    @next_step(sewn, first + 1)
   }
 }
 
-// Once the earlier runs are done, nothing of another color holds up a run.
-proof fn using_up_finishes(puzzle: Puzzle, rival: Rival, sewn: BitSet, run: Int, count: Int) {
-  require puzzle.allows(rival), 0 <= run < rival.colors.size, 0 <= count <= puzzle.color_of.size
-  require puzzle.is_used_up(rival.colors[run], sewn)
-  require every earlier in 0..run { not rival.is_unfinished(sewn, earlier) }
+// Once the earlier steps are done, nothing of another color holds up a step.
+proof fn using_up_finishes(puzzle: Puzzle, rival: Rival, sewn: BitSet, step: Int, count: Int) {
+  require puzzle.allows(rival), 0 <= step < rival.colors.size, 0 <= count <= puzzle.color_of.size
+  require puzzle.is_used_up(rival.colors[step], sewn)
+  require every earlier in 0..step { not rival.is_unfinished(sewn, earlier) }
   decreases count
   claim every index in 0..count {
-    if rival.run_of[index] == run { sewn.has(index) }
+    if rival.step_of[index] == step { sewn.has(index) }
   }
 
   if count > 0 {
-    using_up_finishes(puzzle, rival, sewn, run, count - 1)
+    using_up_finishes(puzzle, rival, sewn, step, count - 1)
     prove every lower in puzzle.beneath[count - 1] {
-      if rival.run_of[count - 1] == run { sewn.has(lower) }
+      if rival.step_of[count - 1] == step { sewn.has(lower) }
     } by {
-      prove if not sewn.has(lower) { rival.is_unfinished(sewn, rival.run_of[lower]) }
+      prove if not sewn.has(lower) { rival.is_unfinished(sewn, rival.step_of[lower]) }
     }
   }
 }
@@ -135,7 +135,9 @@ proof fn some_choice_keeps_up(
   progress: Progress,
   choices: [Progress],
 ) {
-  require puzzle.allows(rival), rival.is_matched_by(progress), rival.runs_left(progress.sewn, 0) > 0
+  require puzzle.allows(rival),
+    rival.is_matched_by(progress),
+    rival.steps_left(progress.sewn, 0) > 0
   require puzzle.are_enough(progress.sewn, choices)
   require every choice in choices { puzzle.may_lead_to(progress, choice) }
   claim rival.is_followed_by(choices)
@@ -143,7 +145,7 @@ proof fn some_choice_keeps_up(
   sewn = progress.sewn
   size = puzzle.color_of.size
 
-  // A color that's finished takes at least one of the rival's runs with it.
+  // A color that's finished takes at least one of the rival's steps with it.
   prove every choice in choices {
     every index in 0..size {
       if not sewn.has(index)
@@ -154,36 +156,36 @@ proof fn some_choice_keeps_up(
       }
     }
   } by {
-    sewing_leaves_less(rival, sewn, choice.sewn, 0, rival.run_of[index])
+    sewing_leaves_less(rival, sewn, choice.sewn, 0, rival.step_of[index])
   }
 
-  // Otherwise, the color of the rival's next run has something free, and threading it finishes that
-  // run.
-  run = rival.next_run(sewn, 0)
-  if puzzle.is_used_up(rival.colors[run], sewn) {
-    using_up_finishes(puzzle, rival, sewn, run, size)
+  // Otherwise, the color of the rival's next step has something free, and threading it finishes
+  // that step.
+  step = rival.next_step(sewn, 0)
+  if puzzle.is_used_up(rival.colors[step], sewn) {
+    using_up_finishes(puzzle, rival, sewn, step, size)
   }
 
   prove every choice in choices {
-    if puzzle.is_used_up(rival.colors[run], choice.sewn) { rival.is_matched_by(choice) }
+    if puzzle.is_used_up(rival.colors[step], choice.sewn) { rival.is_matched_by(choice) }
   } by {
-    using_up_finishes(puzzle, rival, choice.sewn, run, size)
-    sewing_leaves_less(rival, sewn, choice.sewn, 0, run)
+    using_up_finishes(puzzle, rival, choice.sewn, step, size)
+    sewing_leaves_less(rival, sewn, choice.sewn, 0, step)
   }
 }
 
-spec fn Puzzle.takes_at_least(self, runs: Int) -> Bool {
+spec fn Puzzle.takes_at_least(self, steps: Int) -> Bool {
   every rival: Rival {
-    if @allows(rival) { rival.colors.size >= runs }
+    if @allows(rival) { rival.colors.size >= steps }
   }
 }
 
-// Each of these has `length` runs, and more to sew.
+// Each of these has `length` steps, and more to sew.
 spec fn Puzzle.are_open(self, orders: [Progress], length: Int) -> Bool {
   every progress in orders {
     @is_sound(progress)
       and progress.threaded.size == length
-      and (progress.runs_needed > 0 or @color_of.size == 0)
+      and (progress.steps_needed > 0 or @color_of.size == 0)
   }
 }
 
@@ -208,7 +210,7 @@ spec fn is_added(before: [Progress], after: [Progress], choice: Progress) -> Boo
 }
 
 proof fn is_hopeless(puzzle: Puzzle, choice: Progress, to_beat: Int) {
-  require puzzle.is_sound(choice), choice.threaded.size + choice.runs_needed >= to_beat
+  require puzzle.is_sound(choice), choice.threaded.size + choice.steps_needed >= to_beat
   claim every rival: Rival {
     if puzzle.allows(rival) and rival.colors.size < to_beat { not rival.is_matched_by(choice) }
   } by {
