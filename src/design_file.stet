@@ -19,19 +19,6 @@ pub table Problem | message: LogLine {
 
 pub data Mistake { line_number: Int, problem: Problem }
 
-// A patch whose rows are still being read.
-type Draft {
-  line_number: Int,
-  name: Text,
-  color: Text,
-  corner: Cell,
-  indent: Text? = none,
-  row_count: Int = 0,
-  cells: List<Cell> = [],
-}
-
-fn parse_coordinate(word: Str) -> i32? { i32.of(try word.to_int()) }
-
 // Spellings that only differ in capitals, in how an accent is typed or in characters that can't be
 // seen are one thread. Telling them apart would cost the class a needless change.
 fn thread_key(color: Str) -> Text {
@@ -51,25 +38,85 @@ pub fn Palette.color_for(edit self, spelling: Str) -> Text {
 // Hebrew and Arabic text often carries these, and a pupil can't see them to delete them.
 fn is_direction_mark(char: Char) -> Bool { char is '\u{200e}' | '\u{200f}' | '\u{61c}' }
 
-// A name or a color without its direction marks, if that leaves something that's safe to print.
-fn printable(word: Str) -> Text? {
-  rest = unicode.split_where(word, char => is_direction_mark(char)).join("")
-  if rest.is_empty() or rest.chars.any(char => char.is_unsafe_to_print()) { none } else { rest }
+fn without_direction_marks(word: Str) -> Text {
+  unicode.split_where(word, char => is_direction_mark(char)).join("")
+}
+
+// Whether there's something to print, and all of it is safe.
+fn is_printable(word: Str) -> Bool {
+  not word.is_empty() and not word.chars.any(char => char.is_unsafe_to_print())
 }
 
 // Whether a `patch` line could have this as its color.
 pub fn is_color(text: Str) -> Bool {
-  text.words().first() == text and not text.contains("//") and printable(text) is not none
+  text.words().first() == text
+    and not text.contains("//")
+    and is_printable(without_direction_marks(text))
 }
 
-fn Draft.from_heading(line_number: Int, words: [Str]) -> Draft {
+// What a `patch` line says. Its spelling only becomes a color once the palette has seen it.
+type Heading { name: Text, spelling: Text, corner: Cell }
+
+fn parse_coordinate(word: Str) -> i32? { i32.of(try word.to_int()) }
+
+fn Heading.parse(line: Str) -> Heading {
+  words = line.words().list()
   ["patch", name_word, color_word, "at", x_word, y_word] = words else fail Problem.bad_heading
   x = parse_coordinate(x_word) else fail Problem.bad_position
   y = parse_coordinate(y_word) else fail Problem.bad_position
-  name = printable(name_word) else fail Problem.unprintable
-  color = printable(color_word) else fail Problem.unprintable
+  name = without_direction_marks(name_word)
+  spelling = without_direction_marks(color_word)
+  if not is_printable(name) or not is_printable(spelling) { fail Problem.unprintable }
 
-  Draft { line_number, name, color, corner: Cell { x, y } }
+  Heading { name, spelling, corner: Cell { x, y } }
+}
+
+// A `patch` line is commented out if taking away its first `//` would leave a correct one.
+fn is_commented_heading(comment: Str) -> Bool {
+  (line, _) = comment.cut_text("//")
+  _ = Heading.parse(line) catch _ { return false }
+  true
+}
+
+// What a line is meant as. A heading or a row has its text up to any comment, and may be mistaken.
+type Line = heading(Str) | row(Str) | blank | commented_heading | comment
+
+// A commented-out `patch` line only matters below a row, where its own rows would be added to the
+// patch above. Anywhere else it's a spare, and counts as an ordinary comment.
+fn Line.of_comment(indent: Str, comment: Str, is_below_a_row: Bool) -> Line {
+  if is_below_a_row and is_commented_heading(comment) {
+    // An indent with a no-break space or the like is refused here, as it would be in a row.
+    if indent.trim().is_empty() { :commented_heading } else { :row(indent) }
+  } else {
+    :comment
+  }
+}
+
+fn Line.of(whole_line: Str, is_below_a_row: Bool) -> Line {
+  (text, after_slashes) = whole_line.cut_text("//")
+  if text.is_blank() and after_slashes is some(comment) {
+    return Line.of_comment(text, comment, is_below_a_row)
+  }
+
+  match text.words().first() {
+    none => :blank
+    some("patch") => :heading(text)
+    some(_) => :row(text)
+  }
+}
+
+table ends_a_patch(line: Line) -> Bool {
+  :heading(_) or :blank or :commented_heading => true
+  :row(_) or :comment                         => false
+}
+
+// A patch whose rows are still being read. `line_number` is its heading's.
+type Draft {
+  line_number: Int,
+  heading: Heading,
+  indent: Text? = none,
+  row_count: Int = 0,
+  cells: List<Cell> = [],
 }
 
 fn Draft.add_row(edit self, indent: Str, row: Str) {
@@ -79,7 +126,7 @@ fn Draft.add_row(edit self, indent: Str, row: Str) {
 
   for column, mark in row.bytes {
     if mark == '#' {
-      @cells.push(Cell { x: @corner.x + column, y: @corner.y + @row_count })
+      @cells.push(Cell { x: @heading.corner.x + column, y: @heading.corner.y + @row_count })
     }
   }
 
@@ -91,15 +138,8 @@ fn Draft.finish(take self, edit palette: Palette) -> Patch {
     fail Mistake { line_number: @line_number, problem: :no_cells }
   }
 
-  Patch { name: @name, color: palette.color_for(@color), cells: Frozen.of(@cells) }
-}
-
-// A `patch` line that's commented out ends the rows above it, or its own would be added to them.
-// Before the first row it's only a spare. `comment` is what follows the line's first `//`.
-fn Draft.is_ended_by(self, comment: Str) -> Bool {
-  (line, _) = comment.cut_text("//")
-  _ = Draft.from_heading(@line_number, line.words().list()) catch _ { return false }
-  @row_count > 0
+  color = palette.color_for(@heading.spelling)
+  Patch { name: @heading.name, color, cells: Frozen.of(@cells) }
 }
 
 fn read_row(edit open: Draft?, line: Str) {
@@ -122,22 +162,17 @@ pub fn parse(text: Str, edit palette: Palette) -> List<Patch> {
       fail Mistake { line_number, problem: :odd_line_end }
     }
 
-    (line, comment) = whole_line.cut_text("//")
-    if line.is_blank() and comment is some(remark) {
-      if not (open is some(draft) and draft.is_ended_by(remark)) { continue }
-    }
-
-    words = line.words().list()
-    is_heading = words.first() is some("patch")
-    if (is_heading or words.is_empty()) and open.take() is some(draft) {
+    is_below_a_row = open is some(draft) and draft.row_count > 0
+    line = Line.of(whole_line, is_below_a_row)
+    if ends_a_patch(line) and open.take() is some(draft) {
       patches.push(draft.finish(edit palette))
     }
 
     {
-      if is_heading {
-        open = Draft.from_heading(line_number, words)
-      } else if not words.is_empty() {
-        read_row(edit open, line)
+      match line {
+        :heading(heading) => open = Draft { line_number, heading: Heading.parse(heading) }
+        :row(row) => read_row(edit open, row)
+        :blank | :commented_heading | :comment => {}
       }
     } catch problem {
       fail Mistake { line_number, problem }

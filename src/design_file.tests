@@ -193,6 +193,15 @@ test "a row of empty cells counts as a row, and a comment doesn't choose a threa
     == "weiss"
 }
 
+test "a comment may follow any kind of space, unless it would end a patch's rows" {
+  space = each("\u{a0}", "\u{200b}", "\u{3000}")
+  dot = "patch a red at 0 0\n#\n"
+  expect parsed("{dot}{space}// a note") == parsed(dot)
+  expect parsed("patch a red at 0 0\n{space}// patch b red at 0 0\n#") == parsed(dot)
+  expect mistake_in("{dot}{space}// patch b red at 0 0") == (3, :bad_row)
+  expect mistake_in("{dot}{space}") == (3, :bad_row)
+}
+
 const marks: List<Text> = ["\u{200e}", "\u{200f}", "\u{61c}"]
 
 fn with_marks(word: Str, places: [u8]) -> Text {
