@@ -38,6 +38,10 @@ pub fn thread_changes(steps: [Step], needle: Str? = none) -> Int {
   Int(is_change(needle, first.color)) + steps.size - 1
 }
 
+// The thread that these steps begin with, and the one that they leave in the needle.
+pub fn first_thread(steps: [Step]) -> Str? { steps.first()?.color }
+pub fn last_thread(steps: [Step]) -> Str? { steps.last()?.color }
+
 pub fn sewing_order(steps: [Step]) -> List<Size> { steps.flat_map(step => step.patches) }
 
 pub spec fn same_step_colors(first: [Step], second: [Step]) -> Bool {

@@ -4,7 +4,7 @@
 // above them all. The ordinary search then has to begin and end with those colors.
 part framed_orders
 
-import ./design { Cells, Design, Patch, Step, is_change, thread_changes }
+import ./design { Cells, Design, Patch, Step, is_change, last_thread, thread_changes }
 import ./figures { changes_in, first_color, last_color }
 import ./overlaps
 import ./rules { keeps_overlaps, sews_each_once }
@@ -15,8 +15,8 @@ const no_color = ""
 
 // The changes in these steps, if `before` is in the needle and `after` is needed next.
 pub fn changes_between(before: Str?, steps: [Step], after: Str?) -> Int {
-  last = steps.last() else return Int(is_change(before, after))
-  thread_changes(steps, before) + Int(is_change(last.color, after))
+  last = last_thread(steps) else return Int(is_change(before, after))
+  thread_changes(steps, before) + Int(is_change(last, after))
 }
 
 // An order that follows the rules, and begins and ends with these colors, where they're given.

@@ -1,6 +1,6 @@
 // Takes a queue through the searches for ways and turns, the shorter jumps and the checks.
 import parallel
-import ./design { thread_changes }
+import ./design { last_thread, thread_changes }
 import ./outward
 import ./plan { BrokenRule }
 import ./planner { Survey }
@@ -24,7 +24,7 @@ fn changes_one_by_one(queue: Queue, surveys: [Survey]) -> Int {
   var changes = 0, needle = queue.needle
   for survey in surveys {
     changes += thread_changes(survey.alone.steps, needle)
-    needle = survey.alone.steps.last()?.color
+    needle = last_thread(survey.alone.steps)
   }
 
   changes
@@ -52,7 +52,7 @@ pub fn reorder(queue: Queue, surveys: [Survey]) -> Outcome {
   chosen = if found.changes < queue.old_changes() {
     found.picks
   } else {
-    List.filled_by(surveys.size, listed => Pick { listed, way: 0 })
+    List.filled_by(surveys.size, listed => Pick { listed, way: ways.own_order_way })
   }
 
   picks = trades.undo_needless(all_ways, queue.needle, chosen)

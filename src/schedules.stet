@@ -1,6 +1,6 @@
 // A queue with a plan for each turn. As with a Plan, the claims say that none can skip the checks.
 import parallel
-import ./design { Step, thread_changes }
+import ./design { Step, last_thread, thread_changes }
 import ./figures
 import ./plan { BrokenRule, Plan }
 import ./queues { Queue, Sewing }
@@ -86,7 +86,7 @@ pub fn Schedule.checked(queue: Queue, proposals: [Proposal]) -> Schedule {
   if not queue.check_fair(proposals.map(each => each.listed)) { fail BrokenRule.fair_turns }
 
   verdicts = parallel.filled_by(proposals.size, place => {
-    needle = if place == 0 { queue.needle } else { proposals[place - 1].new_steps.last()?.color }
+    needle = if place == 0 { queue.needle } else { last_thread(proposals[place - 1].new_steps) }
     check_turn(queue, proposals[place], needle)
   })
 

@@ -2,18 +2,18 @@
 // had to leave orders out may have had them trade places for nothing.
 part trades_ends
 
-import ./design { Step, is_change, thread_changes }
+import ./design { Step, first_thread, is_change, last_thread, thread_changes }
 import ./figures { first_color, last_color }
 import ./queues { Queue, Sewing, swapped }
 import ./schedules { Schedule, as_sewn }
 import ./turns { Pick }
-import ./ways { Way }
+import ./ways { Way, own_order_way }
 
 // All that a turn's neighbors can tell of it: the threads that it begins and ends with.
 pub data Ends { listed: Size, first: Text?, last: Text? }
 
 pub fn Ends.of(listed: Size, steps: [Step]) -> Ends {
-  Ends { listed, first: steps.first()?.color, last: steps.last()?.color }
+  Ends { listed, first: first_thread(steps), last: last_thread(steps) }
 }
 
 pub fn ends_of(ways: [List<Way>], pick: Pick) -> Ends {
@@ -42,17 +42,20 @@ fn is_needless(needle: Text?, turns: [Ends], place: Size) -> Bool {
 fn suit_to_needle(ways: [List<Way>], needle: Text?, edit picks: [Pick]) {
   var threaded = needle
   for edit pick in picks {
-    own = ways[pick.listed]
-    if thread_changes(own[pick.way], threaded) > thread_changes(own[0], threaded) { pick.way = 0 }
-    threaded = own[pick.way].last()?.color
+    choices = ways[pick.listed]
+    own_changes = thread_changes(choices[own_order_way], threaded)
+    if thread_changes(choices[pick.way], threaded) > own_changes { pick.way = own_order_way }
+    threaded = last_thread(choices[pick.way])
   }
 }
 
-// `ways` has each design's ways, starting with its own order. A swap can't make a turn too late,
+// `ways` has each design's ways, as `ways.find` gives them. A swap can't make a turn too late,
 // since the one that goes back was listed after the one whose place it takes.
 pub fn undo_needless(ways: [List<Way>], needle: Text?, take picks: List<Pick>) -> List<Pick> {
   claim are_settled(needle, result.map(pick => ends_of(ways, pick)))
 
+  // This ends, since each swap leaves one pair of designs fewer out of listed order, and
+  // `suit_to_needle` never moves a turn. So n turns take at most n * (n - 1) / 2 swaps.
   loop {
     turns = picks.map(pick => ends_of(ways, pick))
     var place = 1

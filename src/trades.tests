@@ -60,7 +60,7 @@ test "any turns end up with no needless trade, no more changes and no longer wai
   for pick in picks {
     way = all[pick.listed][pick.way]
     expect changes_by_model(needle, all, [pick])
-      <= changes_by_model(needle, all, [Pick { ..pick, way: 0 }])
+      <= changes_by_model(needle, all, [Pick { ..pick, way: own_order_way }])
     needle = way[way.size - 1].color
   }
 }

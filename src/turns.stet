@@ -6,7 +6,7 @@
 part turns_rivals
 
 import bitset { BitSet }
-import ./design { is_change, thread_changes }
+import ./design { is_change, last_thread, thread_changes }
 import ./figures
 import ./framed { changes_between }
 import ./queues { Queue, Sewing }
@@ -98,7 +98,7 @@ fn Layer.add_turn(edit self, from: Progress, previous: Size?, listed: Size, ways
 
     @add(Progress {
       done,
-      needle: way[way.size - 1].color,
+      needle: last_thread(way),
       changes: from.changes + fewest,
       excess: from.excess + fewest - by_itself,
       swaps: from.swaps + listed - done.count_in(0, listed),

@@ -41,7 +41,7 @@ spec fn is_cheapest(way: Way, ways: [Way], needle: Text?) -> Bool {
 }
 
 spec fn is_next_turn(from: Progress, listed: Int, way: Way, to: Progress) -> Bool {
-  to.needle == way[way.size - 1].color
+  to.needle == way.last()?.color
     and to.changes <= from.changes + thread_changes(way, from.needle)
     and every each: Int { to.done.has(each) == (each == listed or from.done.has(each)) }
 }
@@ -129,17 +129,17 @@ proof fn some_turn_keeps_up(
 
   rival_may_go(puzzle, rival, from, place)
   turn = rival.turns[place]
-  own = puzzle.ways[turn.listed]
+  choices = puzzle.ways[turn.listed]
   before = rival.queue.kept_before(rival.turns, place)
   after = rival.queue.kept_before(rival.turns, place + 1)
-  prove every way in own {
+  prove every way in choices {
     if changes_between(before, way, after)
         <= figures.changes_in(rival.queue.patches_of(turn), turn.order) {
       any to in next { rival.is_matched_by(to, place + 1) }
     }
   } by {
-    a_cheapest_way_is_as_good(own, way, from.needle, after)
-    prove every other in own {
+    a_cheapest_way_is_as_good(choices, way, from.needle, after)
+    prove every other in choices {
       every to in next {
         if changes_between(from.needle, other, after) <= changes_between(from.needle, way, after)
             and is_next_turn(from, turn.listed, other, to) {

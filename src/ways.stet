@@ -2,7 +2,7 @@
 // the color that it begins with and the one that it ends with, so there's a search for each pair.
 part ways_enough
 
-import ./design { Design, Patch, Step }
+import ./design { Design, Patch, Step, first_thread, last_thread }
 import ./figures { changes_in }
 import ./framed { changes_between }
 import ./overlaps
@@ -11,17 +11,23 @@ import ./queues { Queue, Sewing }
 import ./rules
 import ./search
 
-// The designs share the effort that one gets alone, though a longer queue than this takes more.
+// The designs share the effort that one gets alone, though a longer queue than this takes more. It
+// can be tuned without changing which designs are searched in full.
 const most_shares = 30
 
 // A design of up to this many patches is always searched in full.
 const small_design = 10
 
-// So is one of up to this many that don't overlap, in a queue of up to `most_shares` designs. It
-// may have many pairs of colors, but the search for each pair never has a choice to make.
+// So is one of up to this many that don't overlap, in a queue of up to `largest_class` designs. It
+// may have many pairs of colors, but the search for each pair never has a choice to make. README.md
+// promises both numbers.
 const small_flat_design = 40
+const largest_class = 30
 
 pub type Way = List<Step> where it.size > 0
+
+// Where the design's own order is among its ways.
+pub const own_order_way: Size = 0
 
 // `is_complete` means that no other order of the design could save the queue a change.
 pub data Ways { all: List<Way>, is_complete: Bool }
@@ -49,10 +55,10 @@ pub spec fn are_enough(all: [Way], queue: Queue, listed: Size) -> Bool {
 fn Ways.add(edit self, way: Way) {
   claim @is_complete == old @is_complete and (old @all).is_prefix_of(@all)
   claim any other in @all {
-    changes_between(way[0].color, other, way[way.size - 1].color) < way.size
+    changes_between(way.first()?.color, other, way.last()?.color) < way.size
   }
 
-  (first, last) = (way[0].color, way[way.size - 1].color)
+  (first, last) = (first_thread(way), last_thread(way))
   if @all.all(other => changes_between(first, other, last) >= way.size) { @all.push(way) }
 }
 
@@ -150,7 +156,7 @@ fn Handovers.limit_to(edit self, most_pairs: Int) {
 fn is_searched_in_full(beneath: [List<Size>], design_count: Size) -> Bool {
   is_flat = beneath.all(lower => lower.is_empty())
   beneath.size <= small_design
-    or (is_flat and beneath.size <= small_flat_design and design_count <= most_shares)
+    or (is_flat and beneath.size <= small_flat_design and design_count <= largest_class)
 }
 
 // The first way is the design's own order, and what it gets alone comes next, so that those win a
@@ -163,6 +169,7 @@ pub fn find(
 ) -> Ways {
   proved require listed < queue.designs.size and survey.is_for(queue.designs[listed])
   claim if result.is_complete { are_enough(result.all, queue, listed) }
+  claim result.all.get(own_order_way) == survey.old_steps
   claim terminates
 
   patches = queue.designs[listed]
