@@ -1,18 +1,16 @@
 // rethread [--outward] [--needle COLOR] [--wait N] DESIGN...
 import cli
-import glue
 import io
-import parallel
 import system
-import tasks
 import ./design { Design }
 import ./design_file { Palette }
-import ./plan
-import ./planner { Survey }
+import ./plan { BrokenRule }
+import ./planner
 import ./queue_planner
 import ./queue_report
 import ./queues { Queue }
 import ./report
+import ./surveys { Survey }
 
 // Orders embroidery designs and their patches so that the thread is changed less often.
 data Options {
@@ -42,12 +40,22 @@ fn parse_places(text: Str) -> Size? {
 
 type Failure { exit_code: u8, message: Text }
 
-// `label` goes before a message about a mistake. One about reading already names the file.
-fn read_design(file: cli.FileOrDash, label: Str, edit palette: Palette) -> Design {
-  bytes = io.reader_or_stdin(file.path()).read_all() catch e {
+fn Options.is_queue(self) -> Bool {
+  @designs.size > 1 or @needle is not none or @wait is not none
+}
+
+// What goes before a message about one of the designs. A design alone needs no name.
+fn Options.label(self, listed: Size) -> Text {
+  if @is_queue() { "{@designs[listed].text()}: " } else { "" }
+}
+
+fn read_design(options: Options, listed: Size, edit palette: Palette) -> Design {
+  // A message about reading already names the file.
+  bytes = io.reader_or_stdin(options.designs[listed].path()).read_all() catch e {
     fail Failure { exit_code: 2, message: "{e}" }
   }
 
+  label = options.label(listed)
   text = bytes.utf8()
     else fail Failure { exit_code: 1, message: "{label}the design isn't UTF-8 text" }
   patches = design_file.parse(text, edit palette) catch e {
@@ -61,14 +69,15 @@ fn read_design(file: cli.FileOrDash, label: Str, edit palette: Palette) -> Desig
   patches
 }
 
-fn read_alone(file: cli.FileOrDash) -> Design {
+fn read_alone(options: Options) -> Design {
   var palette = Palette.new()
-  read_design(file, "", edit palette)
+  read_design(options, 0, edit palette)
 }
 
 fn read_queue(options: Options) -> Queue {
   var palette = Palette.new()
-  designs = options.designs.map(file => read_design(file, "{file.text()}: ", edit palette))
+  designs =
+    List.filled_by(options.designs.size, listed => read_design(options, listed, edit palette))
 
   // The needle comes last, so that it takes the designs' spelling.
   needle = options.needle.map(color => palette.color_for(color))
@@ -76,20 +85,11 @@ fn read_queue(options: Options) -> Queue {
   Queue { designs, needle, wait: wait else no_limit }
 }
 
-// Gives the failures of planning their message and exit code.
-fn planning<T>(
-  label: Str,
-  work: fn() -> T fails glue.LibraryError | tasks.StopReport | planner.ImpossibleOverlaps | plan.BrokenRule,
-) -> T {
-  work() catch e {
-    message: Text = match e {
-      glue.LibraryError(error) => "the old Python module failed: {error.message}"
-      tasks.StopReport(_) => "the old Python module stopped, or gave an answer of the wrong type"
-      planner.ImpossibleOverlaps(_) => "the old Python module's overlaps don't fit the design"
-      plan.BrokenRule(rule) => "{rule.message}"
-    }
+fn surveyed(options: Options, designs: [Design]) -> List<Survey> {
+  claim if succeeds { surveys.are_for(result, designs) }
 
-    fail Failure { exit_code: 3, message: "{label}{message}" }
+  surveys.survey_each(designs) catch e {
+    fail Failure { exit_code: 3, message: options.label(e.listed) + e.problem.message() }
   }
 }
 
@@ -102,13 +102,13 @@ fn print(bytes: [u8]) {
 // Apart from help on the arguments, there's no other way to standard output.
 claim never uses Stdout except [run_alone, run_queue, cli.read, cli.report]
 
-fn run_alone(file: cli.FileOrDash, is_outward: Bool) {
+fn run_alone(options: Options) {
   // It prints nothing but the report on the design that it read, and prints that once.
   claim before io.write_stdout(text) {
     any read_alone(_) returned patches {
-      any planner.reorder(given) returned outcome {
+      any planner.reorder(given, _) returned outcome {
         given == patches
-          and if is_outward {
+          and if options.outward {
             any planner.Outcome.sewn_outward(usual) returned outward {
               usual == outcome and text == report.write(outward)
             }
@@ -124,37 +124,14 @@ fn run_alone(file: cli.FileOrDash, is_outward: Bool) {
     io.write_stdout.calls.size == 1 and io.write_stdout never failed
   }
 
-  patches = read_alone(file)
-  var outcome = planning("", () => planner.reorder(patches))
-  if is_outward { outcome = planning("", () => outcome.sewn_outward()) }
-  print(report.write(outcome))
+  patches = read_alone(options)
+  planned = planner.reorder(patches, surveyed(options, [patches])[0])
+  shown = if options.outward { planned.sewn_outward() } else { planned }
+  print(report.write(shown))
 }
 
 fn queue_output(outcome: queue_planner.Outcome, files: Files) -> Text {
   queue_report.write(outcome, files.map(file => "{file.text()}"))
-}
-
-// Python answers for one design at a time, so that a crash is blamed on the right file. The rest is
-// done on all cores.
-fn survey_each(queue: Queue, files: Files) -> List<Survey> {
-  claim if succeeds { queue_planner.are_for(result, queue) }
-
-  labels = files.map(file => "{file.text()}: ")
-  var answers = List<planner.Answers>()
-  for listed, patches in queue.designs {
-    answers.push(planning(labels[listed], () => planner.ask_python(patches)))
-  }
-
-  found = parallel.filled_by(
-    queue.designs.size,
-    listed => Survey.from_answers(queue.designs[listed], answers[listed]),
-  )
-  var surveys = List<Survey>()
-  for listed, survey in found {
-    surveys.push(planning(labels[listed], () => survey else fail planner.ImpossibleOverlaps {}))
-  }
-
-  surveys
 }
 
 fn run_queue(options: Options) {
@@ -180,17 +157,16 @@ fn run_queue(options: Options) {
   }
 
   queue = read_queue(options)
-  surveys = survey_each(queue, options.designs)
-  var outcome = planning("", () => queue_planner.reorder(queue, surveys))
-  if options.outward { outcome = planning("", () => outcome.sewn_outward()) }
-  print(queue_output(outcome, options.designs))
+  planned = queue_planner.reorder(queue, surveyed(options, queue.designs))
+  shown = if options.outward { planned.sewn_outward() } else { planned }
+  print(queue_output(shown, options.designs))
 }
 
 fn run(options: Options) {
-  if options.designs is [file] and options.needle is none and options.wait is none {
-    run_alone(file, options.outward)
-  } else {
-    run_queue(options)
+  {
+    if options.is_queue() { run_queue(options) } else { run_alone(options) }
+  } catch BrokenRule(rule) {
+    fail Failure { exit_code: 3, message: "{rule.message}" }
   }
 }
 

@@ -1,5 +1,4 @@
-import ./planner
-import ./sketches { Sketch, rectangle, sketched }
+import ./sketches { Sketch, plan_alone, rectangle, sketched }
 
 test "the last patch that's sewn over a cell is the one that shows" {
   patches = [rectangle("red", 0, 0, 2), rectangle("blue", 1, 0, 2)]
@@ -16,7 +15,7 @@ test "a wrong color and a bare cell each count as a difference" {
 
 test "both orders' pictures are the one that the design describes" (sketches: List<Sketch>) {
   patches = sketched(sketches)
-  finished = finish(planner.reorder(patches).plan)
+  finished = finish(plan_alone(patches).plan)
   expect count_differences(finished.old_picture, finished.new_picture) == 0
   for x in 0..6 {
     for y in 0..6 {

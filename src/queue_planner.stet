@@ -3,21 +3,16 @@ import parallel
 import ./design { last_thread, thread_changes }
 import ./outward
 import ./plan { BrokenRule }
-import ./planner { Survey }
 import ./queues { Queue }
 import ./regroup
 import ./schedules { Proposal, Schedule, as_sewn }
+import ./surveys { Survey, are_for }
 import ./trades
 import ./turns { Pick }
 import ./ways
 
 // `is_fewest` means that no order of turns and patches needs fewer thread changes.
 pub data Outcome { schedule: Schedule, is_fewest: Bool }
-
-pub spec fn are_for(surveys: [Survey], queue: Queue) -> Bool {
-  surveys.size == queue.designs.size
-    and every listed in 0..surveys.size { surveys[listed].is_for(queue.designs[listed]) }
-}
 
 // The changes in sewing, as listed, the plan that each design gets alone.
 fn changes_one_by_one(queue: Queue, surveys: [Survey]) -> Int {
@@ -31,7 +26,7 @@ fn changes_one_by_one(queue: Queue, surveys: [Survey]) -> Int {
 }
 
 pub fn reorder(queue: Queue, surveys: [Survey]) -> Outcome {
-  proved require are_for(surveys, queue)
+  proved require are_for(surveys, queue.designs)
   claim if succeeds { result.schedule.queue == queue }
   claim if succeeds {
     result.schedule.changes <= changes_one_by_one(queue, surveys)

@@ -2,13 +2,12 @@ import random
 import ./design { Design }
 import ./lengths
 import ./sketches {
-  Sketch, Thread, all_orders, count_changes, orders_where, queue_of, rectangle, scattered, sketched,
+  Sketch, Thread, all_orders, count_changes, orders_where, plan_alone, plan_queue, queue_of,
+  rectangle, scattered, sketched,
 }
 
-fn planned(queue: Queue) -> Outcome { reorder(queue, queue.designs.map(each => Survey.of(each))) }
-
 fn step_colors(queue: Queue) -> List<Text> {
-  planned(queue).schedule.turns.map(turn => turn.plan.new_steps.map(step => step.color).join(""))
+  plan_queue(queue).schedule.turns.map(turn => turn.plan.new_steps.map(step => step.color).join(""))
 }
 
 test "a design ends with the thread that the next one needs" {
@@ -46,7 +45,7 @@ fn fewest_by_model(queue: Queue, listed_turns: [Size]) -> Int {
 }
 
 fn compare_with_model(queue: Queue) {
-  Outcome { schedule, is_fewest } = planned(queue)
+  Outcome { schedule, is_fewest } = plan_queue(queue)
   orders = orders_where(queue.designs.size, (done, next) => done.size <= next + queue.wait)
   costs = orders.map(order => fewest_by_model(queue, order))
   expect is_fewest and costs.min() == schedule.changes
@@ -79,12 +78,12 @@ test "a queue that's too long to search in full still beats planning each design
   designs = List.filled_by(20, seed => Design(scattered(u64(seed), 16, 6, 8)))
   var colors: List<Text> = ["color0"]
   for patches in designs {
-    colors.append(planner.reorder(patches).plan.new_steps.map(step => step.color))
+    colors.append(plan_alone(patches).plan.new_steps.map(step => step.color))
   }
 
   queue = Queue { designs, needle: "color0", wait: 20 }
-  outcome = planned(queue)
-  expect changes_one_by_one(queue, designs.map(each => Survey.of(each))) == count_changes(colors)
+  outcome = plan_queue(queue)
+  expect changes_one_by_one(queue, surveys.survey_each(designs)) == count_changes(colors)
   expect not outcome.is_fewest and outcome.schedule.changes + 10 < count_changes(colors)
 }
 
@@ -93,8 +92,8 @@ test "a queue of one design, with an empty needle, gets the plan that it gets al
   rest: List<Sketch>,
 ) {
   patches = sketched([first] + rest)
-  outcome = planned(Queue { designs: [patches], needle: none, wait: 0 })
-  expect outcome.schedule.turns[0].plan == planner.reorder(patches).plan
+  outcome = plan_queue(Queue { designs: [patches], needle: none, wait: 0 })
+  expect outcome.schedule.turns[0].plan == plan_alone(patches).plan
 }
 
 test "a queue that saves no thread change has no longer jumps than the old order" {
@@ -103,11 +102,11 @@ test "a queue that saves no thread change has no longer jumps than the old order
     queue = Queue { designs, needle: "color1", wait: 3 }
 
     // The first schedule's order has no changes left to save.
-    sewn = planned(queue).schedule.turns.map(turn => {
+    sewn = plan_queue(queue).schedule.turns.map(turn => {
       Design(design.sewing_order(turn.plan.new_steps).map(index => turn.plan.patches[index]))
     })
 
-    again = planned(Queue { ..queue, designs: sewn }).schedule
+    again = plan_queue(Queue { ..queue, designs: sewn }).schedule
     expect again.changes == again.queue.old_changes()
     for turn in again.turns {
       expect lengths.total_length(turn.plan.patches, turn.plan.new_steps)
@@ -129,7 +128,7 @@ test "sewing outward changes only the order inside each step" (
   wait: Wait,
 ) {
   designs = drawn.first_items(4).map(each => Design(sketched(each)))
-  usual = planned(Queue { designs, needle: thread.map(each => "{each.name}"), wait })
+  usual = plan_queue(Queue { designs, needle: thread.map(each => "{each.name}"), wait })
   outcome = usual.sewn_outward()
   expect contents(outcome) == contents(usual)
   expect (outcome.schedule.changes, outcome.is_fewest) == (usual.schedule.changes, usual.is_fewest)
@@ -138,7 +137,7 @@ test "sewing outward changes only the order inside each step" (
 test "a pupil keeps their turn among samplers of many colors, if moving it saves nothing" {
   sampler = "a b c d e f g h i j k l m n o p q r s t u v w x y"
   class = List.filled_by(30, listed => if listed == 1 { "y" } else { sampler })
-  schedule = planned(queue_of(class, wait: each(0, 99))).schedule
+  schedule = plan_queue(queue_of(class, wait: each(0, 99))).schedule
   expect schedule.turns[1].listed == 1 and schedule.changes == 696
 }
 
@@ -178,9 +177,9 @@ test "a class whose patches don't overlap only moves turns if no plan for the li
 
   queue = Queue { designs, needle: if rng.below(2) == 0 { colors[0] } else { none }, wait: 0 }
   as_listed = fewest_side_by_side(queue)
-  expect planned(queue).schedule.changes == as_listed
+  expect plan_queue(queue).schedule.changes == as_listed
 
-  moved = planned(Queue { ..queue, wait: 1 + rng.below(30) }).schedule
+  moved = plan_queue(Queue { ..queue, wait: 1 + rng.below(30) }).schedule
   expect moved.changes <= as_listed
   expect moved.changes < as_listed or moved.turns.map(turn => turn.listed).is_sorted()
 }

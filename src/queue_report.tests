@@ -1,9 +1,8 @@
-import ./planner { Survey }
-import ./sketches { queue_of }
+import ./sketches { plan_queue, queue_of }
 
 test "turns are named in sewing order, and the totals come once" {
   queue = queue_of(["b b", "r b r"], needle: "r")
-  outcome = queue_planner.reorder(queue, queue.designs.map(each => Survey.of(each)))
+  outcome = plan_queue(queue)
   expect write(Outcome { ..outcome, is_fewest: false }, ["ann", "ben"]) == """
     Turn 1: ben
     1. Keep r in the needle, and sew:

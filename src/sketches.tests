@@ -1,7 +1,10 @@
 // Small designs for tests. They have few colors and little room, so patches often overlap.
 import random
 import ./design { Cell, Design, Patch, Step }
+import ./planner
+import ./queue_planner
 import ./queues { Queue }
+import ./surveys { survey_each }
 
 pub type Thread = red | green | blue | gold
 pub type Offset = Int where 0 <= it <= 4
@@ -63,6 +66,15 @@ pub fn stacks(words: [Str]) -> List<Patch> {
 // Each design is written as its stacks, with spaces between them.
 pub fn queue_of(designs: [Str], needle: Text? = none, wait: Size = 99) -> Queue {
   Queue { designs: designs.map(each => Design(stacks(each.words().list()))), needle, wait }
+}
+
+// These two plan as the command does, with the real Python's answers.
+pub fn plan_alone(patches: [Patch]) -> planner.Outcome {
+  planner.reorder(patches, survey_each([patches])[0])
+}
+
+pub fn plan_queue(queue: Queue) -> queue_planner.Outcome {
+  queue_planner.reorder(queue, survey_each(queue.designs))
 }
 
 // Every order of the numbers below `count` in which each may follow those before it.

@@ -1,12 +1,11 @@
 import random
 import ./design { Design }
-import ./planner { Survey }
 import ./sketches { count_changes, own_order, queue_of, scattered }
+import ./surveys { survey_each }
 
 fn ways_of(queue: Queue) -> List<List<Way>> {
-  List.filled_by(queue.designs.size, listed => {
-    ways.find(queue, listed, Survey.of(queue.designs[listed])).all
-  })
+  surveys = survey_each(queue.designs)
+  List.filled_by(surveys.size, listed => ways.find(queue, listed, surveys[listed]).all)
 }
 
 fn picks_of(pairs: [(Int, Int)]) -> List<Pick> {

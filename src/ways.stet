@@ -6,10 +6,10 @@ import ./design { Design, Patch, Step, first_thread, last_thread }
 import ./figures { changes_in }
 import ./framed { changes_between }
 import ./overlaps
-import ./planner { Survey }
 import ./queues { Queue, Sewing }
 import ./rules
 import ./search
+import ./surveys { Survey }
 
 // The designs share the effort that one gets alone, though a longer queue than this takes more. It
 // can be tuned without changing which designs are searched in full.

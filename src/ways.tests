@@ -1,8 +1,7 @@
 import ./sketches { queue_of }
 
 fn for_first(queue: Queue, effort: Size = search.default_effort) -> (Text, Bool) {
-  patches = queue.designs.first() else panic("the test has a design")
-  ways = find(queue, 0, Survey.of(patches), effort)
+  ways = find(queue, 0, surveys.survey_each(queue.designs)[0], effort)
   (ways.all.map(way => way.map(step => step.color).join("")).join(" "), ways.is_complete)
 }
 
