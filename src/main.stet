@@ -1,9 +1,10 @@
-// rethread [--outward] [--needle COLOR] [--wait N] DESIGN...
+// Reads the designs, has them planned, and prints the report, or else a message and an exit code.
 import cli
 import io
 import system
 import ./design { Design }
 import ./design_file { Palette }
+import ./options { Files, Options }
 import ./plan { BrokenRule }
 import ./planner
 import ./queue_planner
@@ -12,42 +13,7 @@ import ./queues { Queue }
 import ./report
 import ./surveys { Survey }
 
-// Orders embroidery designs and their patches so that the thread is changed less often.
-data Options {
-  outward: Bool,   // sew each step's patches nearest the design's middle first
-  needle: Color?,  // the color that's already threaded
-  wait: Places?,   // sew no design more than N places later than it's listed
-  designs: Files,  // a design file for each turn, or - for standard input
-}
-
-Options is cli.Cli {
-  needle as "--needle COLOR", wait as "--wait N", designs as "DESIGN"
-}
-
-type Color = Text where design_file.is_color(it), "has to be a color that a design could name"
-type Places = Text where parse_places(it) is not none, "has to be a whole number from 0 up"
-type Files = List<cli.FileOrDash> where it.size > 0
-
-// No queue has this many places.
-const no_limit: Size = 1 << 56
-
-fn parse_places(text: Str) -> Size? {
-  digits = text.trim_prefix("+")
-  if digits.is_empty() or not digits.bytes.all(byte => byte.is_digit()) { return none }
-  places = digits.to_int() else return no_limit
-  Size.of(places) else no_limit
-}
-
 type Failure { exit_code: u8, message: Text }
-
-fn Options.is_queue(self) -> Bool {
-  @designs.size > 1 or @needle is not none or @wait is not none
-}
-
-// What goes before a message about one of the designs. A design alone needs no name.
-fn Options.label(self, listed: Size) -> Text {
-  if @is_queue() { "{@designs[listed].text()}: " } else { "" }
-}
 
 fn read_design(options: Options, listed: Size, edit palette: Palette) -> Design {
   // A message about reading already names the file.
@@ -81,8 +47,7 @@ fn read_queue(options: Options) -> Queue {
 
   // The needle comes last, so that it takes the designs' spelling.
   needle = options.needle.map(color => palette.color_for(color))
-  wait = options.wait.map(places => parse_places(places) else panic("Places checks this"))
-  Queue { designs, needle, wait: wait else no_limit }
+  Queue { designs, needle, wait: options.longest_wait() }
 }
 
 fn surveyed(options: Options, designs: [Design]) -> List<Survey> {
