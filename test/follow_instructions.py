@@ -1,14 +1,14 @@
 #!/usr/bin/env python3
 """Runs the built program, follows its printed instructions as a pupil would, and checks the cloth."""
 import math
-import os
 import random
 import re
-import subprocess
-import time
 from fractions import Fraction
 from itertools import groupby
 from pathlib import Path
+
+from helpers.layouts import recolored, scattered, slowest_stacks, text_of
+from helpers.program import run, run_in_time
 
 
 def read_patches(text):
@@ -134,10 +134,6 @@ def check_totals(output, designs, new_turns, needle=None):
     return old, new
 
 
-def run(*arguments):
-    return subprocess.check_output([os.environ["PROGRAM"], *arguments], text=True)
-
-
 def sew_alone(text, *options):
     """Returns the report on a design, its patches and their order."""
     Path("design.txt").write_text(text)
@@ -161,9 +157,7 @@ def sew_queue(texts, needle, wait, *flags):
     for name, text in zip(names, texts):
         Path(name).write_text(text)
     options = [f"--{name}={value}" for name, value in [("needle", needle), ("wait", wait)] if value is not None]
-    start = time.monotonic()
-    output = run(*flags, *options, *names)
-    assert time.monotonic() - start < 10
+    output = run_in_time(f"{len(texts)} designs", [*flags, *options, *names])
 
     designs, listed, turns, threaded = [read_patches(text) for text in texts], [], [], needle
     for place, section in enumerate(re.split(r"\n\n(?=Turn )", output.rsplit("\n\n", 2)[0])):
@@ -193,37 +187,25 @@ def check_queue(texts, needle=None, wait=None):
 
 
 def tangled(seed):
-    """Returns the slowest design of 40 patches in 8 colors that a search turned up, recolored."""
-    stacks = "5435 1614 6050 046271 107 5153 25276 303572 4 75 2".split()
-    colors = random.Random(seed).sample(range(8), 8)
-    return "".join(f"patch p c{colors[int(digit)]} at {x} 0\n#\n" for x, stack in enumerate(stacks) for digit in stack)
-
-
-def scattered(count, colors, room, side, seed=0):
-    rng = random.Random(count + seed)
-    return "".join(
-        f"patch p{number} c{rng.randrange(colors)} at {rng.randrange(room)} {rng.randrange(room) - 9}\n"
-        + ("#" * side + "\n") * side
-        for number in range(count)
-    )
+    return text_of(recolored(slowest_stacks(1), random.Random(seed).sample(range(8), 8)))
 
 
 assert check((Path(__file__).parent.parent / "examples/garden.txt").read_text()) == (11, 4)
 for count in range(2, 60, 3):
-    check(scattered(count, 4, 12, 3))
+    check(text_of(scattered(count, 4, 12, 3)))
 
-check(scattered(200, 1, 30, 3))  # Most patches lie over others of their own step.
-check(scattered(40, 40, 20, 3))  # Many colors compete for the same letters.
-check(scattered(150, 5, 190, 10))  # The drawings go one above the other.
-check(scattered(100, 1000, 60, 1))  # There are too many colors to draw.
+check(text_of(scattered(200, 1, 30, 3)))  # Most patches lie over others of their own step.
+check(text_of(scattered(40, 40, 20, 3)))  # Many colors compete for the same letters.
+check(text_of(scattered(150, 5, 190, 10)))  # The drawings go one above the other.
+check(text_of(scattered(100, 1000, 60, 1)))  # There are too many colors to draw.
 
-old_changes, new_changes = check(scattered(3000, 12, 500, 10))
+old_changes, new_changes = check(text_of(scattered(3000, 12, 500, 10)))
 assert new_changes * 20 < old_changes
 
 # The largest queues that always get the fewest changes, and then a whole class's.
 for colors in range(2, 14):
-    designs = [scattered(10, colors, 4 + colors, 3, 8 * colors + pupil) for pupil in range(8)]
+    designs = [text_of(scattered(10, colors, 4 + colors, 3, 8 * colors + pupil)) for pupil in range(8)]
     check_queue(designs, [None, "c1"][colors % 2], [None, 0, 2][colors % 3])
 
-check_queue([scattered(40, 8, 20, 3, pupil) for pupil in range(30)], "c0", 3)
+check_queue([text_of(scattered(40, 8, 20, 3, pupil)) for pupil in range(30)], "c0", 3)
 check_queue([tangled(pupil) for pupil in range(30)])
