@@ -1,7 +1,8 @@
 # Notes
 
 ## Open questions
-None.
+- Should a commented-out `patch` line end a patch's rows if it's indented with a no-break space or
+  the like? Today that line is refused as a bad row, though any other comment may be indented so.
 
 ## Rules that must always hold
 1. Every patch is sewn exactly once, in its own color.
@@ -38,12 +39,11 @@ None.
 - A design with no patches, a patch with no cells, and a control character in a name or a color are
   refused. So is a name or a color of nothing but direction marks.
 
-### The order
+### The order and the report
 - A patch that ends up completely hidden is still sewn. With `--outward`, hidden cells count toward
   a design's middle and a patch's distance, like any other `#`.
-- A patch is sewn row by row, from its top left cell to its bottom right one. A jump is the straight
-  line from the end of one patch to the start of the next, on the same thread and the same cloth.
-- Shortening the jumps stops after a fixed number of rounds, even if another would gain a little.
+- A patch is sewn row by row, from its top left cell to its bottom right one. A jump's length is the
+  straight line from the end of one patch to the start of the next.
 - A design or a queue always gets the same order, however fast the machine is, and whether the old
   module lists every pair in a stack or just the patch directly beneath.
 - Pictures are drawn if they're at most 200 cells each way and show at most 62 colors. Others are
@@ -61,9 +61,3 @@ None.
 - Every design in a queue is read before any is planned. If Python fails on one, the message names
   its file.
 - A tab in a file's name is printed as it is. Bytes that aren't UTF-8 are shown as in `\x{ff}`.
-
-### The old module
-- Patches overlap only if they share a cell. Touching at an edge doesn't count, and an old module
-  that lists such a pair is refused with exit code 3.
-- The old module may be given a large design in pieces, one call for each. Every cell is in just one
-  piece, and a patch with no cells there has an empty shape.

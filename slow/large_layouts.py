@@ -1,7 +1,8 @@
 #!/usr/bin/env python3
 """Times a class's queue of large patches in more layouts than test/large_patches.py has time for.
 
-Run it on an idle machine, after `stet build`, as `PROGRAM=tmp/main slow/large_layouts.py`.
+Run it on an idle machine, after building as README.md says, as
+`PROGRAM=tmp/rethread slow/large_layouts.py`.
 """
 import math
 import os

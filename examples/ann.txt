@@ -1,0 +1,4 @@
+patch heart red at 0 0
+  ##
+patch moon white at 3 0
+  ##
