@@ -53,17 +53,17 @@ def shuffled_line(count):
     return [(x, 0) for x in random.Random(count).sample(range(count), count)]
 
 
-def in_one_run(places):
+def in_one_step(places):
     return [("red", x, y) for x, y in places]
 
 
-def between_two_runs(places):
-    """Red is threaded twice, once at each end of the dots, and any dot may go in either run."""
+def between_two_steps(places):
+    """Red is threaded twice, once at each end of the dots, and any dot may go in either step."""
     (first, y), (last, last_y) = places[0], places[-1]
     start, end = (first + len(places) + 1, y), (last - 1, last_y)
-    return [("red", *start), ("blue", *start), *in_one_run(places), ("blue", *end), ("red", *end)]
+    return [("red", *start), ("blue", *start), *in_one_step(places), ("blue", *end), ("red", *end)]
 
 
 layouts = [shrinking_gaps, line_with_a_stray, growing_gaps, spiral, rows, shuffled_line]
-check_time(between_two_runs, 800, layouts)
-check_time(in_one_run, 5000, layouts)
+check_time(between_two_steps, 800, layouts)
+check_time(in_one_step, 5000, layouts)
